@@ -1,0 +1,78 @@
+fn plain_scan(text: [u8]) -> Scan {
+  var marks = List<Int>(), is_quoted = false, is_escaped = false, follows_quote = false
+  for at, byte in text {
+    is_blank = " \t\r\n".bytes.has(byte)
+    is_punctuation = "(),;".bytes.has(byte)
+    if byte < 32 and (is_quoted or not is_blank) {
+      return Scan { marks, flaw: (at, :control_character) }
+    }
+
+    if is_escaped and not `'\nrt`.bytes.has(byte) {
+      return Scan { marks, flaw: (at, :unknown_escape) }
+    }
+
+    if follows_quote and not is_blank {
+      if not is_punctuation { return Scan { marks, flaw: (at, :text_after_quote) } }
+      follows_quote = false
+    }
+
+    if byte == '\'' and not is_escaped {
+      follows_quote = is_quoted
+      is_quoted = not is_quoted
+    }
+
+    if is_punctuation and not is_quoted { marks.push(at) }
+    is_escaped = byte == '\\' and not is_escaped
+  }
+
+  Scan { marks }
+}
+
+test "only punctuation outside quotes is a mark" {
+  expect scan(`(1,'a,b');`) == Scan { marks: [0, 2, 8, 9] }
+  expect scan(`('\',)','\\')`) == Scan { marks: [0, 7, 12] }
+  expect scan(`('cut, \`) == Scan { marks: [0] }
+  expect scan("") == Scan { marks: [] }
+}
+
+test "the scan stops at the first flaw" {
+  expect scan("('a\n')") == Scan { marks: [0], flaw: (3, :control_character) }
+  expect scan(`('\x',1)`) == Scan { marks: [0], flaw: (3, :unknown_escape) }
+  expect scan(`('a' 'b')`) == Scan { marks: [0], flaw: (5, :text_after_quote) }
+}
+
+test "runs of backslashes and spaces carry across blocks" {
+  for lead in 0..66 {
+    for run in [0, 1, 2, 3, 62, 63, 64, 65, 128, 129] {
+      opening = "'" + "a".repeat(lead)
+      spaces = " ".repeat(run)
+      for rest in [`\`.repeat(run) + "',',", "'{spaces},", "'{spaces}x,"] {
+        expect scan(opening + rest) == plain_scan(opening + rest)
+      }
+    }
+  }
+}
+
+test "every byte is classified as a plain scan would, wherever it stands" {
+  for byte in 0..256 {
+    for before in ["", "'", `'\`, "''"] {
+      text = concat([before, [u8(byte)], ",',"])
+      expect scan(text) == plain_scan(text)
+    }
+  }
+}
+
+table Fragment | text: Str {
+  quote        | "'"
+  backslash    | `\`
+  escapes      | `\\\'\n`
+  value        | `'it\'s (a), b;',`
+  marks        | "),("
+  spaces       | "       "
+  letters      | "nineteen letters, n"
+}
+
+test "the masks agree with a plain scan" (lead: u8, fragments: List<Fragment>) {
+  text = " ".repeat(lead) + fragments.map(fragment => fragment.text).join("")
+  expect scan(text) == plain_scan(text)
+}
