@@ -1,0 +1,36 @@
+// Returns the actions for the columns of a table named t, or the message that refuses them.
+fn planned(policy_text: Str, definitions: Str) -> Text {
+  columns = definitions.split(',').map(each => Column.parse("t", each) else panic("malformed"))
+  plan = Policy.parse(policy_text).plan(columns) catch e { return "{e}" }
+  plan.rules.map(rule => "{rule.action}").join(" ")
+}
+
+test "a policy may have comments, blank lines and columns that the dump lacks" {
+  expect planned("# Hello\n\nt.b  blank # why\r\nu.c keep\nt.a keep", "a INT, b TEXT")
+    == "keep blank"
+}
+
+test "a line that isn't understood is refused" {
+  line = each("t.a", "a keep", "t.a kept", "t.a keep blank")
+  expect Policy.parse("\n{line}") fails :malformed(2)
+}
+
+test "a column has exactly one policy" {
+  expect planned("t.a blank\nt.a keep", "a INT") == "line 2: t.a already has a policy"
+  expect planned("t.b keep\nu.a keep", "a INT, b INT, c INT") == "no policy for t.a, t.c"
+}
+
+test "a unique column can only be blanked with NULLs" {
+  expect planned("t.a blank", "a INT UNIQUE NULL") == "blank"
+  expect planned("t.a blank", "a INT UNIQUE")
+    == "t.a is UNIQUE, but its policy can make two values equal"
+}
+
+test "a link has its target's policy, or becomes NULL" {
+  broken = "the policy would break the link from t.a to u.id"
+  expect planned("t.a keep\nu.id keep", "a INT REFERENCES u.id") == "keep"
+  expect planned("t.a blank\nu.id keep", "a INT NULL REFERENCES u.id") == "blank"
+  expect planned("t.a blank\nu.id blank", "a INT REFERENCES u.id") == broken
+  expect planned("t.a keep\nu.id blank", "a INT NULL REFERENCES u.id") == broken
+  expect planned("t.a keep", "a INT REFERENCES u.id") == "no policy for u.id"
+}
