@@ -1,0 +1,218 @@
+// Follows a dump's statements from mark to mark, and cuts it into batches that end between rows.
+//
+// This is the only stage that has to see the dump in order. It checks the punctuation, and leaves
+// the values alone, so that batches can then be rewritten side by side.
+import ./marks
+import ./policy { Plan, Policy }
+import ./refusal { Reason, Refusal }
+import ./schema { Column, ColumnName }
+
+// Consecutive rows of one table. Each row has a mark before each of its values, then a closing
+// parenthesis, and then a comma or a semicolon.
+pub data Run { plan: Frozen<Plan>, first_mark: Int, first_row: Int, row_count: Int }
+
+pub data Batch { text: List<u8>, marks: List<Int>, runs: List<Run>, first_line: Int }
+
+type Table { plan: Frozen<Plan>, row_count: Int = 0 }
+type Place = between_statements | in_rows(table_name: Text) | after_end
+
+pub type Splitter {
+  policy: Policy,
+  tables: Map<Text, Table> = Map(),
+  place: Place = :between_statements,
+  line: Int = 1,
+}
+
+// The part of the dump that's in memory. Everything before `at` and `next_mark` has been accepted.
+type Window {
+  text: [u8],
+  marks: List<Int>,
+  first_line: Int,
+  is_last: Bool,
+  at: Int = 0,
+  next_mark: Int = 0,
+  runs: List<Run> = [],
+}
+
+pub fn Splitter.new(take policy: Policy) -> Splitter { Splitter { policy } }
+
+pub fn Splitter.has_ended(self) -> Bool { @place is :after_end }
+
+pub fn Splitter.row_counts(self) -> List<(Text, Int)> {
+  @tables.map((name, entry) => (name, entry.row_count))
+}
+
+// Returns a batch for as much of `text` as it can, or none if it needs to see more. The text has to
+// begin where the last batch ended, and `is_last` says that the input ends with it.
+pub fn Splitter.cut(edit self, text: [u8], is_last: Bool) -> Batch? {
+  marks.Scan { marks: found, flaw } = marks.scan(text)
+  var window = Window { text, marks: found, first_line: @line, is_last }
+
+  // Whatever comes before a fault gets a batch of its own, as one of its values may be an earlier
+  // fault. The next call meets this one again.
+  @accept_all(edit window) catch e {
+    if window.at == 0 { fail e }
+  }
+
+  if window.at == 0 {
+    if flaw is some((offset, kind)) { fail window.refusal(offset, :flaw(kind)) }
+    if is_last { fail window.refusal(text.size, :cut_short) }
+    return none
+  }
+
+  accepted = text[..window.at]
+  first_line = replace(edit @line, line_at(text, window.first_line, window.at))
+  Batch { text: accepted, marks: take window.marks, runs: take window.runs, first_line }
+}
+
+pub simd fn line_at(text: [u8], first_line: Int, offset: Int) -> Int {
+  first_line + text[..offset].count(byte => byte == '\n')
+}
+
+// Each accept_ function returns false if the window ends too soon. Nothing is changed for a
+// statement or a row until all of it has been accepted.
+fn Splitter.accept_all(edit self, edit window: Window) {
+  loop {
+    is_accepted = match @place {
+      :between_statements => @accept_statement(edit window)
+      :in_rows(table_name) => @accept_rows(table_name, edit window)
+      :after_end => false
+    }
+
+    if not is_accepted { return }
+  }
+}
+
+fn Splitter.accept_statement(edit self, edit window: Window) -> Bool {
+  end = window.marks.get(window.next_mark) else return false
+  heading = window.text[window.at..end].utf8() else fail window.refusal_here(:bad_statement)
+  match (heading.words_n(3)[..], window.text[end]) {
+    (["TABLE", name], '(') if schema.is_name(name) => @accept_table(name, edit window)
+    (["ROWS", name], '(') if schema.is_name(name) => {
+      if not @tables.has(name) { fail window.refusal_here(:unknown_table(name)) }
+      @place = :in_rows(name)
+      window.at = end
+      true
+    }
+    (["END"], ';') => @accept_end(edit window)
+    else => fail window.refusal_here(:bad_statement)
+  }
+}
+
+fn Splitter.accept_table(edit self, name: Str, edit window: Window) -> Bool {
+  if @tables.has(name) { fail window.refusal_here(:repeated_table(name)) }
+  closing = window.closing_mark() else return false
+  if window.mark(closing + 1) != ';' { fail window.refusal_at_mark(closing + 1, :bad_punctuation) }
+
+  var columns = List<Column>(), names = Set<ColumnName>()
+  for mark in window.next_mark..closing {
+    start = window.marks[mark] + 1
+    column = Column.parse(name, window.text[start..window.marks[mark + 1]])
+      else fail window.refusal_from(start, :bad_column)
+    if not names.add(column.name) {
+      fail window.refusal_from(start, :repeated_column(column.name))
+    }
+
+    columns.push(column)
+  }
+
+  plan = @policy.plan(columns) catch e { fail window.refusal_here(:unsuitable_policy(e)) }
+  @tables[name] = Table { plan: Frozen.of(plan) }
+  window.accept_through(closing + 1)
+  true
+}
+
+fn Splitter.accept_rows(edit self, table_name: Str, edit window: Window) -> Bool {
+  edit entry = @tables.get(table_name) else panic("a ROWS heading names a defined table")
+  expected = entry.plan.rules.size
+  first_row = entry.row_count + 1
+  window.runs.push(Run { plan: entry.plan, first_mark: window.next_mark, first_row, row_count: 0 })
+
+  while window.closing_mark() is some(closing) {
+    if not window.is_blank(window.at, window.next_mark) {
+      fail window.refusal_here(:bad_punctuation)
+    }
+
+    found = closing - window.next_mark
+    if found != expected {
+      fail window.refusal_here(:wrong_count(table_name, entry.row_count + 1, expected, found))
+    }
+
+    entry.row_count += 1
+    window.runs[window.runs.size - 1].row_count += 1
+    window.accept_through(closing + 1)
+    if window.mark(closing + 1) == ';' {
+      @place = :between_statements
+      return true
+    }
+  }
+
+  false
+}
+
+// END is held back until the input has ended, so that only a complete output has one.
+fn Splitter.accept_end(edit self, edit window: Window) -> Bool {
+  if @bad_reference() is some(reason) { fail window.refusal_here(reason) }
+  rest = window.marks[window.next_mark] + 1
+  if not window.text[rest..].all(marks.is_space) { fail window.refusal_from(rest, :text_after_end) }
+  if not window.is_last { return false }
+  @place = :after_end
+  window.at = window.text.size
+  true
+}
+
+// A column may reference one that's defined later, so this has to wait for the end.
+fn Splitter.bad_reference(self) -> Reason? {
+  all_columns = @tables.values().flat_map(entry => entry.plan.rules.map(rule => rule.column))
+  columns = Map.of(all_columns, column => (column.name, column))
+  for column in all_columns {
+    name = column.references else continue
+    if not (columns.get(name) is some(target) and column.can_reference(target)) {
+      return :bad_reference(column.name, name)
+    }
+  }
+
+  none
+}
+
+inline fn Window.mark(self, index: Int) -> u8 { @text[@marks[index]] }
+
+// Whether there's nothing but space from an offset up to a mark.
+inline fn Window.is_blank(self, offset: Int, mark: Int) -> Bool {
+  @text[offset..@marks[mark]].all(marks.is_space)
+}
+
+// The next marks have to be a list in parentheses, and then a comma or a semicolon. Returns the
+// index of the closing parenthesis, or none if the window ends first.
+inline fn Window.closing_mark(self) -> Int? {
+  if @next_mark == @marks.size { return none }
+  if @mark(@next_mark) != '(' { fail @refusal_here(:bad_punctuation) }
+  var closing = @next_mark + 1
+  while closing < @marks.size and @mark(closing) == ',' { closing += 1 }
+  if closing + 1 >= @marks.size { return none }
+  is_closed = @mark(closing) == ')'
+    and @mark(closing + 1) is ',' | ';'
+    and @is_blank(@marks[closing] + 1, closing + 1)
+  if not is_closed { fail @refusal_at_mark(closing, :bad_punctuation) }
+  closing
+}
+
+inline fn Window.accept_through(edit self, mark: Int) {
+  @at = @marks[mark] + 1
+  @next_mark = mark + 1
+}
+
+fn Window.refusal(self, offset: Int, take reason: Reason) -> Refusal {
+  Refusal { line: line_at(@text, @first_line, offset), reason }
+}
+
+// Blames the first byte from this offset on that isn't a space.
+fn Window.refusal_from(self, offset: Int, take reason: Reason) -> Refusal {
+  @refusal(@text.size - @text[offset..].trim_start().size, reason)
+}
+
+fn Window.refusal_here(self, take reason: Reason) -> Refusal { @refusal_from(@at, reason) }
+
+fn Window.refusal_at_mark(self, mark: Int, take reason: Reason) -> Refusal {
+  @refusal(@marks[mark], reason)
+}
