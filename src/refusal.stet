@@ -2,7 +2,7 @@
 // value, since a value may be a member's.
 import ./marks { Flaw }
 import ./policy { Unsuitable }
-import ./schema { ColumnName }
+import ./schema { ColumnName, Kind }
 
 pub data Refusal { line: Int, reason: Reason }
 
@@ -17,6 +17,7 @@ pub type Reason =
   | unknown_table(Text)
   | bad_reference(source: ColumnName, target: ColumnName)
   | wrong_count(table_name: Text, row: Int, expected: Int, found: Int)
+  | bad_value(ColumnName, row: Int, Kind)
   | cut_short
   | text_after_end
 
@@ -38,6 +39,7 @@ fn Reason.message(self) -> Text {
       "{source} references {target}, but the dump has no such UNIQUE column of that type"
     :wrong_count(table_name, row, expected, found) =>
       "row {row} of {table_name} has {found.with_noun("value", "values")} instead of {expected}"
+    :bad_value(name, row, kind) => "{name} in row {row} isn't a valid {kind}"
     :cut_short => "the dump stops before its END"
     :text_after_end => "the dump goes on after its END"
   }
