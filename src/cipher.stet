@@ -22,6 +22,24 @@ pub fn Key.hash(self, tweak: u64, message: [u8]) -> u64 {
   siphash.siphash13(@bytes, tweak, message)
 }
 
+// A stream of numbers that only the key and a seed decide.
+pub type Draws { key: Key, hash: u64, fraction: u64, used: u64 }
+
+pub inline fn Draws.new(key: Key, seed: u64) -> Draws {
+  hash = key.hash(seed, [])
+  Draws { key, hash, fraction: hash, used: 1 }
+}
+
+// Each number is the next digit of a hash, read as a fraction. Its last digits would be biased, so
+// a new hash is taken once half of the bits have been used.
+pub inline fn Draws.below(edit self, radix: u32) -> u32 {
+  if @used > u32.max_value() { self = Draws.new(@key, @hash) }
+  drawn = u32(@fraction.mul_high(radix))
+  @fraction = @fraction *% u64(radix)
+  @used *= radix
+  drawn
+}
+
 fn round_offset(key: Key, tweak: u64, round: u8, half: u32, radix: u32) -> u32 {
   require radix > 0
   claim result < radix
