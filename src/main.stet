@@ -1,9 +1,11 @@
-// disguise POLICY [DUMP]
+// DISGUISE_KEY=SECRET disguise POLICY [DUMP]
 //
 // Writes the dump to standard output with its personal values replaced, as the policy says.
 import cli
 import io
+import settings
 import system
+import ./cipher { Key }
 import ./policy { BadPolicy, Policy }
 import ./refusal { Refusal }
 import ./stream { LostOutput }
@@ -13,6 +15,7 @@ const exit_bad_setup: u8 = 2
 const exit_lost_output: u8 = 3
 
 // Writes a database dump to standard output, with made-up values in place of personal ones.
+// The secret in the environment variable DISGUISE_KEY decides which.
 data Options {
   policy: cli.File,       // what to do with each column
   dump: cli.FileOrDash?,  // the dump, or else standard input
@@ -20,9 +23,9 @@ data Options {
 
 Options is cli.Cli { policy as "POLICY", dump as "DUMP" }
 
-fn run(options: Options) {
+fn run(options: Options, key: Key) {
   column_policy = Policy.parse(io.read_text(options.policy.path()))
-  row_counts = stream.disguise(io.reader_or_stdin(options.dump?.path()), column_policy)
+  row_counts = stream.disguise(io.reader_or_stdin(options.dump?.path()), column_policy, key)
   for (table_name, count) in row_counts {
     Log.line(system.unquoted_line("{table_name}: {count.with_noun("row", "rows")}"))
   }
@@ -34,7 +37,9 @@ fn report(exit_code: u8, message: Str) -> u8 {
 
 fn main() -> u8 {
   options = cli.read<Options>("disguise") catch e { return cli.report(e) }
-  run(options) catch failure {
+  passphrase = settings.secret("DISGUISE_KEY")
+    else return report(exit_bad_setup, "set DISGUISE_KEY to a long random secret")
+  run(options, Key.new(passphrase.expose())) catch failure {
     return match failure {
       Refusal(e) if e.reason is :unsuitable_policy(_) => report(exit_bad_setup, "{e}")
       Refusal(e) => report(exit_bad_dump, "{e}")

@@ -1,7 +1,9 @@
 // These tests run the real main on a simulated machine.
 import server/scenarios { CommandResult, run_command, start_command, write_file }
 
-fn with_tool(scene: fn()) { scenarios.run(main, autostart: false, scene) }
+fn with_tool(scene: fn()) {
+  scenarios.run(main, autostart: false, settings: ["DISGUISE_KEY=test key"], scene)
+}
 
 fn disguise(policy_text: Str, dump: [u8]) -> CommandResult {
   write_file("policy", policy_text)
@@ -70,5 +72,35 @@ test "output that's lost exits with 3" with scenarios {
     process = start_command("policy dump")
     process.close_output()
     expect process.wait_for_exit(1m) == 3
+  })
+}
+
+test "nothing is written without a key" with scenarios {
+  with_tool(() => {
+    write_file("policy", "")
+    expect run_command("DISGUISE_KEY= policy", input: "END;") == CommandResult {
+      exit_code: 2,
+      stderr: "disguise: set DISGUISE_KEY to a long random secret\n",
+    }
+  })
+}
+
+test "a substitute depends on the value, the group and the key, and on nothing else"
+    with scenarios {
+  dump = "TABLE t (a TEXT, b INT, c TEXT, d INT, e INT NULL); ROWS t"
+    + " ('blanked',48151623,'48151623',48151623,NULL); END;"
+  policy_text = "t.a blank\nt.b substitute x\nt.c substitute x\nt.d substitute y\nt.e substitute x"
+  with_tool(() => {
+    output = disguise(policy_text, dump).stdout
+    row = output.cut_last('(').1 else panic("there's no row")
+    [a, b, c, d, e] = row.split(',').list() else panic("there aren't five values")
+    expect a == "''" and e == "NULL); END;"
+    expect b.size == 8 and c == "'{b}'" and d != b and not output.contains("48151623")
+    expect disguise("u.z substitute x", "TABLE u (z INT); ROWS u (48151623); END;").stdout
+      .contains(b)
+
+    write_file("policy", policy_text)
+    rekeyed = run_command("DISGUISE_KEY=other policy", input: dump).stdout
+    expect rekeyed.size == output.size and not rekeyed.contains(b)
   })
 }

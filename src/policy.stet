@@ -2,7 +2,8 @@
 // and only this module can make one.
 import ./schema { Column, ColumnName }
 
-pub type Action = keep | blank
+// Columns whose substitutes are in the same group get the same substitute for the same value.
+pub type Action = keep | blank | substitute(group: Text)
 
 pub type Policy { actions: Map<ColumnName, Action> }
 
@@ -11,7 +12,8 @@ pub type BadPolicy = malformed(line: Int) | repeated(line: Int, ColumnName)
 pub BadPolicy is Shown {
   fn text(self) -> Text {
     match self {
-      :malformed(line) => "line {line}: expected TABLE.COLUMN, and then keep or blank"
+      :malformed(line) =>
+        "line {line}: expected TABLE.COLUMN, and then keep, blank or substitute GROUP"
       :repeated(line, name) => "line {line}: {name} already has a policy"
     }
   }
@@ -42,6 +44,7 @@ fn parse_action(words: [Str]) -> Action? {
   match words {
     ["keep"] => :keep
     ["blank"] => :blank
+    ["substitute", group] if schema.is_name(group) => :substitute(group)
     else => none
   }
 }
@@ -65,7 +68,7 @@ fn Rule.writes_only_nulls(self) -> Bool { @action is :blank and @column.is_nulla
 
 fn Action.is_one_to_one(self) -> Bool {
   match self {
-    :keep => true
+    :keep | :substitute(_) => true
     :blank => false
   }
 }

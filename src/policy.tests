@@ -11,7 +11,7 @@ test "a policy may have comments, blank lines and columns that the dump lacks" {
 }
 
 test "a line that isn't understood is refused" {
-  line = each("t.a", "a keep", "t.a kept", "t.a keep blank")
+  line = each("t.a", "a keep", "t.a kept", "t.a keep blank", "t.a substitute", "t.a substitute a b")
   expect Policy.parse("\n{line}") fails :malformed(2)
 }
 
@@ -32,5 +32,9 @@ test "a link has its target's policy, or becomes NULL" {
   expect planned("t.a blank\nu.id keep", "a INT NULL REFERENCES u.id") == "blank"
   expect planned("t.a blank\nu.id blank", "a INT REFERENCES u.id") == broken
   expect planned("t.a keep\nu.id blank", "a INT NULL REFERENCES u.id") == broken
+  expect planned("t.a substitute x\nu.id substitute x", "a INT UNIQUE REFERENCES u.id")
+    .starts_with("substitute")
+  expect planned("t.a substitute x\nu.id substitute y", "a INT REFERENCES u.id") == broken
+  expect planned("t.a keep\nu.id substitute x", "a INT REFERENCES u.id") == broken
   expect planned("t.a keep", "a INT REFERENCES u.id") == "no policy for u.id"
 }

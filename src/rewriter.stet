@@ -1,22 +1,62 @@
 // Checks each value in a batch, and applies its column's rule. All other bytes are copied.
+import ./cipher { Key, Pair }
+import ./dates
+import ./identifiers
 import ./marks
+import ./policy { Action }
 import ./refusal { Refusal }
 import ./schema { Column }
 import ./splitter { Batch }
 
-pub fn rewrite(batch: Batch) -> List<u8> {
+// A value that waits in the output for its substitute, which has the same size.
+type Slot { start: Int, end: Int, salt: u64, is_date: Bool }
+
+// A batch's substitutes are worked out together, so that they can fill the cipher's lanes.
+type Pending { key: Key, slots: List<Slot> = [], pairs: List<Pair> = [] }
+
+inline fn Pending.add(edit self, slot: Slot, value: [u8]) {
+  @slots.push(slot)
+  @pairs.push(
+    if slot.is_date {
+      dates.to_pair(slot.salt, value)
+    } else {
+      identifiers.to_pair(@key, slot.salt, value)
+    }
+  )
+}
+
+fn Pending.substitute_all(edit self, edit output: [u8]) {
+  cipher.permute_all(@key, edit @pairs)
+  for index, slot in @slots {
+    edit value = output[slot.start..slot.end]
+    if slot.is_date {
+      dates.write(@pairs[index], edit value)
+    } else {
+      identifiers.write(@key, slot.salt, @pairs[index], edit value)
+    }
+  }
+}
+
+// Each group has a salt of its own, so that different groups get unrelated substitutes.
+fn salt_of(key: Key, action: Action) -> u64 {
+  if action is :substitute(group) { key.hash(0, group) } else { 0 }
+}
+
+pub fn rewrite(key: Key, batch: Batch) -> List<u8> {
   text = batch.text[..]
   valid_utf8_size = text.find_invalid_utf8() else text.size
-  var output = List<u8>(), copied = 0
+  var output = List<u8>(), copied = 0, pending = Pending { key }
   output.reserve(text.size)
 
   for run in batch.runs {
     rules = run.plan.rules[..]
+    salts = rules.map(rule => salt_of(key, rule.action))
     for row in 0..run.row_count {
       row_marks = batch.marks[run.first_mark + row * (rules.size + 2)..]
       for index, rule in rules {
         (start, end) = trim(text, row_marks[index] + 1, row_marks[index + 1])
-        if end > valid_utf8_size or not rule.column.accepts(text[start..end]) {
+        value = text[start..end]
+        if end > valid_utf8_size or not rule.column.accepts(value) {
           fail Refusal {
             line: splitter.line_at(text, batch.first_line, start),
             reason: :bad_value(rule.column.name, run.first_row + row, rule.column.kind),
@@ -30,12 +70,19 @@ pub fn rewrite(batch: Batch) -> List<u8> {
             add_blank(rule.column, edit output)
             copied = end
           }
+          :substitute(_) => if not schema.is_null(value) {
+            shift = output.size - copied
+            is_date = rule.column.kind is :date
+            slot = Slot { start: start + shift, end: end + shift, salt: salts[index], is_date }
+            pending.add(slot, value)
+          }
         }
       }
     }
   }
 
   output.extend(text[copied..])
+  pending.substitute_all(edit output)
   output
 }
 

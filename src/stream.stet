@@ -2,6 +2,7 @@
 // it, and the results are written in order.
 import cores
 import io
+import ./cipher { Key }
 import ./policy { Policy }
 import ./rewriter
 import ./splitter { Batch, Splitter }
@@ -29,13 +30,13 @@ fn Source.next(edit self) -> Batch? {
 }
 
 // Returns the number of rows in each table.
-pub fn disguise(take reader: io.Reader, take policy: Policy) -> List<(Text, Int)> {
+pub fn disguise(take reader: io.Reader, take policy: Policy, key: Key) -> List<(Text, Int)> {
   (_, source) = cores.fold_stream(
     Source { reader, splitter: Splitter.new(policy) },
     Source.next,
     :in_order,
     (),
-    batch => rewriter.rewrite(batch),
+    batch => rewriter.rewrite(key, batch),
     (edit _, take output) => io.write_stdout(output) catch e { fail LostOutput { cause: e } },
   )
 

@@ -1,6 +1,7 @@
 #!/bin/sh
 # Runs the built program, $PROGRAM, on a real pipe and a full device.
 set -eu
+export DISGUISE_KEY='test key'
 
 echo 't.a blank' > policy
 echo "TABLE t (a TEXT); ROWS t ('secret'); END;" > dump
