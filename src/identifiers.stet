@@ -34,10 +34,10 @@ inline fn Half.has_room(self, symbol: Symbol) -> Bool {
 
 pub fn to_pair(key: Key, salt: u64, value: [u8]) -> Pair {
   var half = Half {}, other = Half {}, is_left = true
-  var cursor = Cursor {}, digest = salt
+  var cursor = Cursor {}, tweak = salt
   while cursor.next(value) is some(symbol) {
     if not half.has_room(symbol) {
-      digest = tail_digest(key, salt, value[symbol.at..])
+      tweak = digest(key, salt, value[symbol.at..])
       break
     }
 
@@ -52,7 +52,7 @@ pub fn to_pair(key: Key, salt: u64, value: [u8]) -> Pair {
     left_radix: left.radix,
     right: right.number,
     right_radix: right.radix,
-    tweak: digest ^ (u64(left.radix) << 32) ^ u64(right.radix),
+    tweak: tweak ^ (u64(left.radix) << 32) ^ u64(right.radix),
   }
 }
 
@@ -74,19 +74,19 @@ pub fn write(key: Key, salt: u64, permuted: Pair, edit value: [u8]) {
   }
 }
 
-// Packs the tail's symbols into words, and chains a hash through them.
-fn tail_digest(key: Key, salt: u64, tail: [u8]) -> u64 {
-  var digest = salt, word: u64 = 0, word_radix: u64 = 1, at = 0
-  while symbols.next(tail, edit at) is some(symbol) {
+// Packs a text's symbols into words, and chains a hash through them.
+pub fn digest(key: Key, salt: u64, text: [u8]) -> u64 {
+  var hash = salt, word: u64 = 0, word_radix: u64 = 1, at = 0
+  while symbols.next(text, edit at) is some(symbol) {
     if word_radix.checked_mul(symbol.radix) is none {
-      (digest, word, word_radix) = (key.hash(digest ^ word_radix, word.le_bytes()), 0, 1)
+      (hash, word, word_radix) = (key.hash(hash ^ word_radix, word.le_bytes()), 0, 1)
     }
 
     word += word_radix * symbol.digit
     word_radix *= symbol.radix
   }
 
-  key.hash(digest ^ word_radix, word.le_bytes())
+  key.hash(hash ^ word_radix, word.le_bytes())
 }
 
 fn shift_tail(key: Key, seed: u64, edit tail: [u8]) {

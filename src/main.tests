@@ -104,3 +104,15 @@ test "a substitute depends on the value, the group and the key, and on nothing e
     expect rekeyed.size == output.size and not rekeyed.contains(b)
   })
 }
+
+const demo_policy: Str = embed "../demo/members.policy"
+const demo_dump: Str = embed "../demo/members.dump"
+const demo_disguised: Str = embed "../demo/members.disguised"
+
+// If this changes, new disguises won't join up with the ones that contractors already have.
+test "the demo's disguise stays the same" with scenarios {
+  with_tool(() => {
+    expect disguise(demo_policy, demo_dump)
+      == CommandResult { stdout: demo_disguised, stderr: "members: 3 rows\naccounts: 3 rows\n" }
+  })
+}

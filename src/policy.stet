@@ -3,7 +3,7 @@
 import ./schema { Column, ColumnName }
 
 // Columns whose substitutes are in the same group get the same substitute for the same value.
-pub type Action = keep | blank | substitute(group: Text)
+pub type Action = keep | blank | alias | substitute(group: Text)
 
 pub type Policy { actions: Map<ColumnName, Action> }
 
@@ -13,7 +13,7 @@ pub BadPolicy is Shown {
   fn text(self) -> Text {
     match self {
       :malformed(line) =>
-        "line {line}: expected TABLE.COLUMN, and then keep, blank or substitute GROUP"
+        "line {line}: expected TABLE.COLUMN, and then keep, blank, alias or substitute GROUP"
       :repeated(line, name) => "line {line}: {name} already has a policy"
     }
   }
@@ -22,6 +22,7 @@ pub BadPolicy is Shown {
 // The ways in which a policy can fail to suit a table.
 pub type Unsuitable =
   | missing(List<ColumnName>)
+  | needs_text(ColumnName)
   | loses_uniqueness(ColumnName)
   | breaks_link(source: ColumnName, target: ColumnName)
 
@@ -29,6 +30,7 @@ pub Unsuitable is Shown {
   fn text(self) -> Text {
     match self {
       :missing(names) => "no policy for {names.map(name => "{name}").join(", ")}"
+      :needs_text(name) => "{name} isn't TEXT, so it can't have an alias"
       :loses_uniqueness(name) => "{name} is UNIQUE, but its policy can make two values equal"
       :breaks_link(source, target) => "the policy would break the link from {source} to {target}"
     }
@@ -44,6 +46,7 @@ fn parse_action(words: [Str]) -> Action? {
   match words {
     ["keep"] => :keep
     ["blank"] => :blank
+    ["alias"] => :alias
     ["substitute", group] if schema.is_name(group) => :substitute(group)
     else => none
   }
@@ -69,12 +72,13 @@ fn Rule.writes_only_nulls(self) -> Bool { @action is :blank and @column.is_nulla
 fn Action.is_one_to_one(self) -> Bool {
   match self {
     :keep | :substitute(_) => true
-    :blank => false
+    :blank | :alias => false
   }
 }
 
 fn Policy.objection(self, rule: Rule) -> Unsuitable? {
   column = rule.column
+  if rule.action is :alias and column.kind is not :text { return :needs_text(column.name) }
   if rule.writes_only_nulls() { return none }
   if column.is_unique and not rule.action.is_one_to_one() { return :loses_uniqueness(column.name) }
   target = try column.references
@@ -100,11 +104,11 @@ pub fn Policy.plan(self, columns: [Column]) -> Plan {
     }
   }
 
-  // A key or a link is never filled with one repeated value.
+  // A key or a link is never given values that could repeat, other than NULL.
   claim if succeeds {
     every rule in result.rules {
       if rule.column.is_unique or rule.column.references is not none {
-        rule.action is not :blank or rule.column.is_nullable
+        rule.action is :keep | :substitute(_) or (rule.action is :blank and rule.column.is_nullable)
       }
     }
   }

@@ -38,3 +38,10 @@ test "a link has its target's policy, or becomes NULL" {
   expect planned("t.a keep\nu.id substitute x", "a INT REFERENCES u.id") == broken
   expect planned("t.a keep", "a INT REFERENCES u.id") == "no policy for u.id"
 }
+
+test "an alias is only for text that's neither a key nor a link" {
+  expect planned("t.a alias", "a TEXT") == "alias"
+  expect planned("t.a alias", "a DATE") == "t.a isn't TEXT, so it can't have an alias"
+  expect planned("t.a alias", "a TEXT NULL UNIQUE").contains("can make two values equal")
+  expect planned("t.a alias\nu.id alias", "a TEXT REFERENCES u.id").contains("break the link")
+}

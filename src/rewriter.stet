@@ -1,4 +1,5 @@
 // Checks each value in a batch, and applies its column's rule. All other bytes are copied.
+import ./aliases
 import ./cipher { Key, Pair }
 import ./dates
 import ./identifiers
@@ -69,6 +70,11 @@ pub fn rewrite(key: Key, batch: Batch) -> List<u8> {
             output.extend(text[copied..start])
             add_blank(rule.column, edit output)
             copied = end
+          }
+          :alias => if not schema.is_null(value) {
+            output.extend(text[copied..end])
+            copied = end
+            aliases.write(key, edit output[output.size - value.size..])
           }
           :substitute(_) => if not schema.is_null(value) {
             shift = output.size - copied
