@@ -13,7 +13,6 @@ const vowels = "aaaeeeiioou"
 const initials = "aabbcddefghjjkllmmmnoprrssttvw"
 const middles = "bddgkllllmmnnnnrrrrssttv"
 const finals = "dkllmnnnrrsstty"
-const cluster_starts = "lnr"
 const cluster_ends = "cddgkstt"
 
 pub fn write(key: Key, edit value: [u8]) {
@@ -64,6 +63,6 @@ inline fn next_letters(
     return if is_last { finals } else { middles }
   }
 
-  is_cluster = follows_vowel and not is_last and cluster_starts.has(letter) and draws.below(3) == 0
+  is_cluster = follows_vowel and not is_last and letter is 'l' | 'n' | 'r' and draws.below(3) == 0
   if is_cluster { cluster_ends } else { vowels }
 }

@@ -1,6 +1,15 @@
 // Sorts characters into alphabets. A character is only ever replaced by another from its own
 // alphabet, which keeps its case, its script and its size in UTF-8.
 
+// The first character and the size of each byte's alphabet, or zeros if it has none. Looking these
+// up avoids a branch between letters and digits, which is hard to predict.
+const ascii_alphabets: List<(u8, u8)> = List.filled_by(256, byte => match u8(byte) {
+  '0'..='9' => ('0', 10)
+  'a'..='z' => ('a', 26)
+  'A'..='Z' => ('A', 26)
+  else => (0, 0)
+})
+
 // Where each alphabet beyond ASCII begins. It runs up to the next one, so every character is in
 // one, and a name in an unusual script is still replaced.
 const boundaries: [u32] = [
@@ -27,17 +36,17 @@ pub inline fn next(value: [u8], edit at: Int) -> Symbol? {
     start = at
     byte = value[at]
     at += 1
-    match byte {
-      '0'..='9' => return Symbol { at: start, first: '0', radix: 10, digit: byte - '0' }
-      'a'..='z' => return Symbol { at: start, first: 'a', radix: 26, digit: byte - 'a' }
-      'A'..='Z' => return Symbol { at: start, first: 'A', radix: 26, digit: byte - 'A' }
-      '\\' => at += 1
-      0x80..=0xff => {
-        (character, size) = value.decode_char(start) else panic("a value is valid UTF-8")
-        at = start + size
-        if beyond_ascii(start, u32(Int(character))) is some(symbol) { return symbol }
-      }
-      else => {}
+    (first, radix) = ascii_alphabets[byte]
+    if radix > 0 {
+      return Symbol { at: start, first, radix, digit: byte - first }
+    }
+
+    if byte == '\\' {
+      at += 1
+    } else if byte >= 0x80 {
+      (character, size) = value.decode_char(start) else panic("a value is valid UTF-8")
+      at = start + size
+      if beyond_ascii(start, u32(Int(character))) is some(symbol) { return symbol }
     }
   }
 
