@@ -61,6 +61,15 @@ fn one_round(key: Key, pair: Pair, round: u8) -> Pair {
 
 // This defines the permutation. The program runs `permute_all`, which has to agree with it.
 pub fn permute(key: Key, pair: Pair, round_count: u8 = rounds) -> Pair {
+  // Only the numbers change. Each round swaps their ranges, so an even number restores them.
+  claim result.tweak == pair.tweak
+  claim (result.left_radix, result.right_radix)
+    == if round_count % 2 == 0 {
+      (pair.left_radix, pair.right_radix)
+    } else {
+      (pair.right_radix, pair.left_radix)
+    }
+
   if round_count == 0 { return pair }
   one_round(key, permute(key, pair, round_count - 1), round_count - 1)
 }

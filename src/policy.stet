@@ -113,6 +113,15 @@ pub fn Policy.plan(self, columns: [Column]) -> Plan {
     }
   }
 
+  // Keeping or substituting every column is always accepted, if linked columns agree.
+  claim if columns.all(column => {
+    action = @actions.get(column.name)
+    action is some(:keep | :substitute(_))
+      and @actions.get(column.references else column.name) == action
+  }) {
+    succeeds
+  }
+
   var rules = List<Rule>()
   for column in columns {
     action = @actions.get(column.name) else fail Unsuitable.missing(@missing_names(columns))
