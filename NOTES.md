@@ -2,6 +2,7 @@
 
 ## Open questions
 - How much may a substitute's shape give away? The spec asks to preserve it without saying what it is. Here it's a value's length, punctuation, case, script, sign and leading zeros, and a date's year. An unusual shape, such as the only nine-figure balance, can still point to a member. Such a column should be blanked.
+- May a substitute equal its original? Here it may by chance, as for one in nine single digits, since a value that's known to have changed gives something away too. Zero, and text with no letter or digit, always stay as they are, because nothing else has their shape.
 - Should a dump whose own rows break a UNIQUE or a REFERENCES be refused? Finding that out takes memory for every key, so it isn't checked.
 
 ## Rules that must always hold
@@ -10,5 +11,14 @@
 3. Different identifiers never get the same substitute.
 4. If the dump loaded, its disguise loads: values fit their columns, unique ones stay unique, and links lead to the same rows.
 5. No row is lost, added or moved, and the output is what a plain parser would write, however the input arrives.
-6. A member's value is only copied to the output if its policy is `keep`, and never appears in a message.
+6. Every value is blanked or disguised unless its policy is `keep`, and no message ever quotes one.
 7. The output of a run that stopped early can't be mistaken for a whole dump.
+
+## Other rules
+- A missing policy is reported at the table's definition, with all of that table's missing columns, even if it has no rows. Earlier tables have been written by then.
+- A policy may name columns that the dump lacks, so that it can serve several dumps. It can't name one twice.
+- `NULL` stays `NULL` under every action, and spacing is copied as it is.
+- In one group, quotes, punctuation and ASCII case don't affect the new letters and digits, so `1234`, `'12-34'` and `-12.34` still correspond.
+- Substitutes don't preserve order, sums, check digits or an e-mail address's domain. Two dates in one year may swap order.
+- A character beyond ASCII is replaced from its own range of Unicode. Outside ASCII, Latin-1 and basic Greek and Cyrillic its case may change, and a rare script's range also has other scripts and unassigned characters.
+- Only the first faulty row or statement is reported, by its line. A bad value also gets its column and its row's number in the table.
