@@ -6,6 +6,7 @@ import io
 import settings
 import system
 import ./cipher { Key }
+import ./pieces { Input }
 import ./policy { BadPolicy, Policy }
 import ./refusal { Refusal }
 import ./stream { LostOutput }
@@ -25,7 +26,7 @@ Options is cli.Cli { policy as "POLICY", dump as "DUMP" }
 
 fn run(options: Options, key: Key) {
   column_policy = Policy.parse(io.read_text(options.policy.path()))
-  row_counts = stream.disguise(io.reader_or_stdin(options.dump?.path()), column_policy, key)
+  row_counts = stream.disguise(Input.open(options.dump?.path()), column_policy, key)
   for (table_name, count) in row_counts {
     Log.line(system.unquoted_line("{table_name}: {count.with_noun("row", "rows")}"))
   }

@@ -28,18 +28,21 @@ type Sample { dump: List<u8> = [], actions: Map<Text, Text> = Map() }
 fn Sample.disguise(self, step: Int) -> List<u8>? {
   lines = @actions.map((name, action) => "{name} {action}")
   var cutter = Splitter.new(Policy.parse(lines.join("\n")))
-  var output = List<u8>(), done = 0, arrived = 0
-  while not cutter.has_ended() {
-    arrived = min(arrived + step, @dump.size)
-    cut = cutter.cut(@dump[done..arrived], arrived == @dump.size) catch _ { break }
-    batch = cut else continue
-    done += batch.text.size
-    output.append(rewrite(test_key, batch) catch _ { break })
-    if cutter.has_ended() { return output }
+  var output = List<u8>()
+  {
+    for start in 0..=@dump.size by step {
+      piece = @dump[start..].first_items(step)
+      batch = cutter.cut(piece, marks.scan(piece), piece.size < step) else continue
+      output.append(rewrite(test_key, batch))
+    }
+
+    _ = cutter.finish()
+  } catch _ {
+    expect plain.parse(output) fails plain.Malformed {}  // What was written so far mustn't load.
+    return none
   }
 
-  expect plain.parse(output) fails plain.Malformed {}  // What was written so far mustn't load.
-  none
+  output
 }
 
 fn Sample.plain_disguise(self) -> List<u8>? {
@@ -120,7 +123,7 @@ fn any_sample(seed: u64) -> Sample {
 test "the output matches the plain parser's, however the input arrives" (seed: u64, step: u8) {
   sample = any_sample(seed)
   expected = sample.plain_disguise() else panic("a generated dump is well formed")
-  expect sample.disguise(sample.dump.size) == expected
+  expect sample.disguise(sample.dump.size + 1) == expected
   expect sample.disguise(Int(step) + 1) == expected
 }
 

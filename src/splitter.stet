@@ -2,7 +2,7 @@
 //
 // This is the only stage that has to see the dump in order. It checks the punctuation, and leaves
 // the values alone, so that batches can then be rewritten side by side.
-import ./marks
+import ./marks { Scan }
 import ./policy { Plan, Policy }
 import ./refusal { Reason, Refusal }
 import ./schema { Column, ColumnName }
@@ -21,6 +21,8 @@ pub type Splitter {
   tables: Map<Text, Table> = Map(),
   place: Place = :between_statements,
   line: Int = 1,
+  leftover: List<u8> = [],  // what has arrived since the last batch
+  retry_size: Int = 0,      // how large that has to grow before it's scanned again
 }
 
 // The part of the dump that's in memory. Everything before `at` and `next_mark` has been accepted.
@@ -36,17 +38,37 @@ type Window {
 
 pub fn Splitter.new(take policy: Policy) -> Splitter { Splitter { policy } }
 
-pub fn Splitter.has_ended(self) -> Bool { @place is :after_end }
+// Takes the next piece of the dump and its scan. Returns a batch for as much as it can, or none if
+// it needs to see more. A piece may end anywhere, and `is_last` says that the input ends with it.
+pub fn Splitter.cut(edit self, take piece: List<u8>, take scan: Scan, is_last: Bool) -> Batch? {
+  if @leftover.is_empty() { return @cut_scanned(piece, scan, is_last) }
 
-pub fn Splitter.row_counts(self) -> List<(Text, Int)> {
+  // The piece may begin inside quotes, so its own scan is of no use.
+  @leftover.extend(piece)
+  if @leftover.size < @retry_size and not is_last { return none }
+  @cut_leftover(is_last)
+}
+
+// Call this after the last piece. It fails if that piece's batch stopped at a fault, and otherwise
+// returns the number of rows in each table.
+pub fn Splitter.finish(edit self) -> List<(Text, Int)> {
+  if @place is not :after_end {
+    _ = @cut_leftover(is_last: true)
+    panic("the last batch only stops short of END at a fault")
+  }
+
   @tables.map((name, entry) => (name, entry.row_count))
 }
 
-// Returns a batch for as much of `text` as it can, or none if it needs to see more. The text has to
-// begin where the last batch ended, and `is_last` says that the input ends with it.
-pub fn Splitter.cut(edit self, text: [u8], is_last: Bool) -> Batch? {
-  marks.Scan { marks: found, flaw } = marks.scan(text)
-  var window = Window { text, marks: found, first_line: @line, is_last }
+fn Splitter.cut_leftover(edit self, is_last: Bool) -> Batch? {
+  text = @leftover.take()
+  scan = marks.scan(text)
+  @cut_scanned(text, scan, is_last)
+}
+
+// The text begins where the last batch ended.
+fn Splitter.cut_scanned(edit self, take text: List<u8>, take scan: Scan, is_last: Bool) -> Batch? {
+  var window = Window { text, marks: take scan.marks, first_line: @line, is_last }
 
   // Whatever comes before a fault gets a batch of its own, as one of its values may be an earlier
   // fault. The next call meets this one again.
@@ -55,14 +77,20 @@ pub fn Splitter.cut(edit self, text: [u8], is_last: Bool) -> Batch? {
   }
 
   if window.at == 0 {
-    if flaw is some((offset, kind)) { fail window.refusal(offset, :flaw(kind)) }
+    if scan.flaw is some((offset, kind)) { fail window.refusal(offset, :flaw(kind)) }
     if is_last { fail window.refusal(text.size, :cut_short) }
+
+    // A long row is scanned again from its start, so doubling keeps the total work linear.
+    @retry_size = 2 * text.size
+    @leftover = text
     return none
   }
 
-  accepted = text[..window.at]
-  first_line = replace(edit @line, line_at(text, window.first_line, window.at))
-  Batch { text: accepted, marks: take window.marks, runs: take window.runs, first_line }
+  Window { marks: found, runs, at: end, first_line, .. } = take window
+  @retry_size = 0
+  @leftover = text.split_off(end)
+  @line = line_at(text, first_line, end)
+  Batch { text, marks: found, runs, first_line }
 }
 
 pub simd fn line_at(text: [u8], first_line: Int, offset: Int) -> Int {

@@ -3,19 +3,20 @@ const table_t = "TABLE t (a INT UNIQUE, b TEXT);\n"
 
 // Returns the row counts or the refusal, when the dump arrives `step` bytes at a time.
 fn split_by(dump: [u8], step: Int) -> Text {
-  var splitter = Splitter.new(Policy.parse(keep_all)), passed_on = List<u8>(), arrived = 0
-  while not splitter.has_ended() {
-    arrived = min(arrived + step, dump.size)
-    cut = splitter.cut(dump[passed_on.size..arrived], arrived == dump.size) catch e { return "{e}" }
+  var splitter = Splitter.new(Policy.parse(keep_all)), passed_on = List<u8>()
+  for start in 0..=dump.size by step {
+    piece = dump[start..].first_items(step)
+    cut = splitter.cut(piece, marks.scan(piece), piece.size < step) catch e { return "{e}" }
     if cut is some(batch) { passed_on.extend(batch.text) }
   }
 
+  row_counts = splitter.finish() catch e { return "{e}" }
   expect passed_on == dump
-  splitter.row_counts().map(((name, count)) => "{name}={count}").join(" ")
+  row_counts.map(((name, count)) => "{name}={count}").join(" ")
 }
 
 fn split(dump: Str) -> Text {
-  whole = split_by(dump, dump.size)
+  whole = split_by(dump, dump.size + 1)
   for step in [1, 7] { expect split_by(dump, step) == whole }
   whole
 }

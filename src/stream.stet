@@ -1,44 +1,87 @@
-// Streams a dump to standard output. One core at a time reads and cuts a batch, any core rewrites
-// it, and the results are written in order.
+// Streams a dump to standard output. Each core takes a piece, scans it, waits for its turn with the
+// splitter, and rewrites the batch that it gets. The results are written in order.
 import cores
 import io
+import net { ThisCore }
+import tasks
 import ./cipher { Key }
+import ./marks
+import ./pieces { Divider, Input, Piece }
 import ./policy { Policy }
 import ./rewriter
-import ./splitter { Batch, Splitter }
+import ./splitter { Splitter }
 
-// A batch, its marks and its output should fit in one core's cache together.
-const window_size = 128 * 1024
+const turn_passed = tasks.Notify.new()
 
 pub data LostOutput { cause: io.Error }
 
-type Source { reader: io.Reader, splitter: Splitter }
+// The splitter is passed from each piece to the next.
+port type Relay { splitter: Splitter?, next_piece: Int = 0 }
 
-fn Source.next(edit self) -> Batch? {
-  if @splitter.has_ended() { return none }
-  var wanted = window_size
-  loop {
-    available = @reader.fill(wanted)
-    if @splitter.cut(@reader.buffered(), is_last: available < wanted) is some(batch) {
-      @reader.skip(batch.text.size)
-      return batch
-    }
+locked port Turns = Relay
 
-    // A long row is scanned again from its start, so doubling keeps the total work linear.
-    wanted = 2 * available
-  }
+pub fn Relay.begin(edit self, piece: Int) -> Splitter? {
+  if piece == @next_piece { @splitter.take() } else { none }
+}
+
+pub fn Relay.pass_on(edit self, take splitter: Splitter) {
+  @splitter = splitter
+  @next_piece += 1
+  turn_passed.derive(@next_piece).wake_all()
+}
+
+// Holds a value for each core between its pieces, so that its memory stays in that core's cache.
+port type Lockers<T: Owned> { by_core: Map<Int, T> = Map() }
+
+locked port Buffers = Lockers<List<u8>>
+
+pub fn Lockers.fetch<T: Owned>(edit self, core: Int) -> T? { @by_core.swap_remove(core) }
+
+pub fn Lockers.store<T: Owned>(edit self, core: Int, take value: T) { @by_core[core] = value }
+
+fn spare_buffer() -> List<u8> { Buffers.fetch(ThisCore.me()) else [] }
+
+// Returns none if the run has stopped for an earlier piece's failure.
+fn wait_for_turn(piece: Int) -> Splitter? {
+  :ok(splitter) = turn_passed.derive(piece).wait_for_item(() => Turns.begin(piece)) else return none
+  splitter
+}
+
+fn disguise_piece(input: Input, key: Key, take piece: Piece) -> List<u8> {
+  text = input.load(take piece.content, spare_buffer)
+  scan = marks.scan(text)
+
+  var splitter = wait_for_turn(piece.number) else return []
+  cut = splitter.cut(text, scan, piece.is_last)
+  Turns.pass_on(splitter)
+
+  batch = take cut else return []
+  output = rewriter.rewrite(key, batch)
+  Buffers.store(ThisCore.me(), take batch.text)
+  output
 }
 
 // Returns the number of rows in each table.
-pub fn disguise(take reader: io.Reader, take policy: Policy, key: Key) -> List<(Text, Int)> {
-  (_, source) = cores.fold_stream(
-    Source { reader, splitter: Splitter.new(policy) },
-    Source.next,
-    :in_order,
-    (),
-    batch => rewriter.rewrite(key, batch),
-    (edit _, take output) => io.write_stdout(output) catch e { fail LostOutput { cause: e } },
-  )
+pub fn disguise(
+  input: Input,
+  take policy: Policy,
+  key: Key,
+  piece_size: Int = pieces.usual_size,
+) -> List<(Text, Int)> {
+  with Turns = Relay { splitter: Splitter.new(policy) }, Buffers = Lockers<List<u8>> {} {
+    (piece_count, _) = cores.fold_stream(
+      Divider.new(piece_size),
+      (edit divider) => divider.next(input, spare_buffer),
+      :in_order,
+      0,
+      (take piece) => disguise_piece(input, key, piece),
+      (edit count, take output) => {
+        io.write_stdout(output) catch e { fail LostOutput { cause: e } }
+        count += 1
+      },
+    )
 
-  source.splitter.row_counts()
+    var splitter = Turns.begin(piece_count) else panic("every piece has had its turn")
+    splitter.finish()
+  }
 }
