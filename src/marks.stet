@@ -1,10 +1,14 @@
 // Finds a dump's marks: the parentheses, commas and semicolons that are outside quoted text.
 //
-// It reads 64 bytes at a time. Vector comparisons turn a block into masks, with one bit for each
-// byte, and arithmetic on the masks works out which bytes are escaped and which are quoted.
+// Vector comparisons turn each block of 64 bytes into masks, with one bit for each byte. Arithmetic
+// on the masks then works out which bytes are escaped and which are quoted. That's done for a whole
+// stretch of blocks at once, with a block in each lane.
+import arrays
 import masks
 
 const block_size = 64
+const blocks = 32
+const stretch_size = blocks * block_size
 const odd_bits: u64 = 0xaaaa_aaaa_aaaa_aaaa
 
 pub table Flaw      | message: Str {
@@ -13,22 +17,47 @@ pub table Flaw      | message: Str {
   text_after_quote  | "a closing quote has to end its value"
 }
 
-// The scan stops at the first flaw, so every mark comes before it.
-pub data Scan { marks: List<Int>, flaw: (Int, Flaw)? = none }
+// The scan stops at the first flaw, so the other fields only cover the text before it.
+pub data Scan {
+  marks: List<Int>,
+  line_breaks: Int = 0,
+  invalid_utf8: Int? = none,
+  flaw: (Int, Flaw)? = none,
+}
 
-// What a block needs to know about those before it. Each field is 0 or 1.
+// What a stretch needs to know about those before it. Each field is 0 or 1.
 type Carry { is_escaped: u64 = 0, is_quoted: u64 = 0, follows_quote: u64 = 0 }
 
-// The marks of one block, and the bytes that have each kind of flaw.
-type BlockMasks { marks: u64, controls: u64, unknown_escapes: u64, after_quotes: u64 }
+type Masks = [u64; blocks]
 
-pub inline fn is_space(byte: u8) -> Bool {
-  (byte == ' ') | (byte == '\n') | (byte == '\t') | (byte == '\r')
+// The kinds of bytes in a stretch.
+type Kinds {
+  backslashes: Masks = [0; blocks],
+  quotes: Masks = [0; blocks],
+  escapable: Masks = [0; blocks],
+  punctuation: Masks = [0; blocks],
+  spaces: Masks = [0; blocks],
+  controls: Masks = [0; blocks],
+  line_breaks: Masks = [0; blocks],
+  beyond_ascii: Masks = [0; blocks],
 }
 
-inline fn is_mark(byte: u8) -> Bool {
-  (byte == ',') | (byte == '(') | (byte == ')') | (byte == ';')
+// A set of bytes that differ in their low six bits, so that one shuffle can look up a whole block.
+type ByteSet { by_low_bits: [u8; 64] }
+
+const space_set = ByteSet.of(" \n\t\r")
+const punctuation_set = ByteSet.of("(),;")
+const escapable_set = ByteSet.of(`'\nrt`)
+
+fn ByteSet.of(members: [u8]) -> ByteSet {
+  var by_low_bits: [u8; 64] = arrays.filled_by(low_bits => u8(low_bits ^ 1))
+  for member in members { by_low_bits[member & 63] = member }
+  ByteSet { by_low_bits }
 }
+
+inline fn ByteSet.has(self, byte: u8) -> Bool { @by_low_bits[byte & 63] == byte }
+
+pub inline fn is_space(byte: u8) -> Bool { space_set.has(byte) }
 
 spec fn bit(mask: u64, k: Int) -> Bool { (mask >> k) & 1 == 1 }
 
@@ -75,69 +104,164 @@ inline fn bytes_after(closing_quotes: u64, spaces: u64, carry: u64) -> (u64, u64
   (sum & ~spaces, (closing_quotes | (spaces & ~sum)) >> 63)
 }
 
-inline fn classify(block: [u8], edit carry: Carry) -> BlockMasks {
-  require block.size == block_size
+// Returns a bit for each block that gets a carry, and then one for the next stretch. A block either
+// starts a carry whatever it gets, passes on what it gets, or does neither.
+inline fn ripple(starts: u32, passes_on: u32, carry: u64) -> u64 {
+  (((u64(starts) << 1) | carry) +% u64(passes_on)) ^ u64(passes_on)
+}
 
-  backslashes = masks.bitmask_x64(k => block[k] == '\\')
-  all_quotes = masks.bitmask_x64(k => block[k] == '\'')
-  punctuation = masks.bitmask_x64(k => is_mark(block[k]))
-  spaces = masks.bitmask_x64(k => is_space(block[k]))
-  controls = masks.bitmask_x64(k => block[k] < ' ')
+inline fn Kinds.read(edit self, stretch: [u8]) {
+  require stretch.size == stretch_size
 
-  (escaped, is_escaped) = escaped_bytes(backslashes, carry.is_escaped)
-  quotes = all_quotes & ~escaped
-  quoted = quoted_bytes(quotes, carry.is_quoted)
-  (after_quotes, follows_quote) = bytes_after(quotes & ~quoted, spaces, carry.follows_quote)
-  carry = Carry { is_escaped, is_quoted: quoted >> 63, follows_quote }
-
-  var unknown_escapes = escaped & ~(backslashes | all_quotes)
-  if unknown_escapes != 0 {
-    unknown_escapes &= ~masks.bitmask_x64(
-      k => (block[k] == 'n') | (block[k] == 'r') | (block[k] == 't')
-    )
-  }
-
-  BlockMasks {
-    marks: punctuation & ~quoted,
-    controls: controls & (quoted | ~spaces),
-    unknown_escapes,
-    after_quotes: after_quotes & ~punctuation,
+  for b in 0..blocks {
+    block = stretch[b * block_size..(b + 1) * block_size]
+    @backslashes[b] = masks.bitmask_x64(k => block[k] == '\\')
+    @quotes[b] = masks.bitmask_x64(k => block[k] == '\'')
+    @escapable[b] = masks.bitmask_x64(k => escapable_set.has(block[k]))
+    @punctuation[b] = masks.bitmask_x64(k => punctuation_set.has(block[k]))
+    @spaces[b] = masks.bitmask_x64(k => space_set.has(block[k]))
+    @controls[b] = masks.bitmask_x64(k => block[k] < ' ')
+    @line_breaks[b] = masks.bitmask_x64(k => block[k] == '\n')
+    @beyond_ascii[b] = masks.bitmask_x64(k => block[k] >= 0x80)
   }
 }
 
-inline fn BlockMasks.first_flaw(self) -> (Int, Flaw)? {
-  flaws = @controls | @unknown_escapes | @after_quotes
-  if flaws == 0 { return none }
-  first = masks.first_set_bit(flaws)
-  if masks.first_set_bit(@controls) == first { return (first, :control_character) }
-  if masks.first_set_bit(@unknown_escapes) == first { return (first, :unknown_escape) }
-  (first, :text_after_quote)
+// Sets the masks of a stretch's marks, and returns its first flaw.
+inline fn Kinds.find_marks(self, edit carry: Carry, edit marks: Masks) -> (Int, Flaw)? {
+  escape_carries = ripple(
+    masks.bitmask_x32(b => escaped_bytes(@backslashes[b], 0).1 == 1),
+    masks.bitmask_x32(b => @backslashes[b] == u64.max_value()),
+    carry.is_escaped,
+  )
+
+  var escaped: Masks = [0; blocks], quoted: Masks = [0; blocks]
+  for b in 0..blocks {
+    escaped[b] = escaped_bytes(@backslashes[b], (escape_carries >> b) & 1).0
+    quoted[b] = quoted_bytes(@quotes[b] & ~escaped[b], 0)
+  }
+
+  // A block with an odd number of quotes does to later blocks what a quote does to later bytes.
+  odd_blocks = u64(masks.bitmask_x32(b => quoted[b] >> 63 == 1))
+  quote_carries = quoted_bytes(odd_blocks << 1, carry.is_quoted)
+  var closing: Masks = [0; blocks]
+  for b in 0..blocks {
+    quoted[b] = if (quote_carries >> b) & 1 == 1 { ~quoted[b] } else { quoted[b] }
+    closing[b] = @quotes[b] & ~escaped[b] & ~quoted[b]
+    marks[b] = @punctuation[b] & ~quoted[b]
+  }
+
+  closing_carries = ripple(
+    masks.bitmask_x32(b => bytes_after(closing[b], @spaces[b], 0).1 == 1),
+    masks.bitmask_x32(b => @spaces[b] == u64.max_value()),
+    carry.follows_quote,
+  )
+
+  carry = Carry {
+    is_escaped: (escape_carries >> blocks) & 1,
+    is_quoted: (quote_carries >> blocks) & 1,
+    follows_quote: (closing_carries >> blocks) & 1,
+  }
+
+  var controls: Masks = [0; blocks]
+  var unknown_escapes: Masks = [0; blocks]
+  var flaws: Masks = [0; blocks]
+  for b in 0..blocks {
+    after_quotes = bytes_after(closing[b], @spaces[b], (closing_carries >> b) & 1).0
+    controls[b] = @controls[b] & (quoted[b] | ~@spaces[b])
+    unknown_escapes[b] = escaped[b] & ~@escapable[b]
+    flaws[b] = controls[b] | unknown_escapes[b] | (after_quotes & ~@punctuation[b])
+  }
+
+  flawed_blocks = masks.bitmask_x32(b => flaws[b] != 0)
+  if flawed_blocks == 0 { return none }
+  block = masks.first_set_bit(flawed_blocks)
+  first = masks.first_set_bit(flaws[block])
+  offset = block * block_size + first
+  if masks.first_set_bit(controls[block]) == first { return (offset, :control_character) }
+  if masks.first_set_bit(unknown_escapes[block]) == first { return (offset, :unknown_escape) }
+  (offset, :text_after_quote)
 }
 
-// The text has to begin outside quotes, and may end anywhere.
-pub simd fn scan(text: [u8]) -> Scan {
-  var marks = List<Int>(), carry = Carry {}
-  var padded = [u8(' '); block_size]
-  for start in 0..text.size by block_size {
-    found = if start + block_size <= text.size {
-      classify(text[start..start + block_size], edit carry)
-    } else {
-      padded[..text.size - start].copy_from(text[start..])
-      classify(padded, edit carry)
+// Adds the offsets of the bits that are set. It writes eight for each block, whether or not it has
+// that many, since a branch on their number would be hard to predict.
+inline fn add_offsets(start: Size, bits: Masks, edit offsets: [Int]) -> Int {
+  var rest = bits, first_eight = [u8(0); 8 * blocks], count = 0
+  for b in 0..blocks {
+    var packed: u64 = 0
+    for n in 0..8 {
+      packed |= u64(rest[b].trailing_zeros()) << (8 * n)
+      rest[b] &= rest[b] -% 1
     }
 
-    var remaining = found.marks
+    first_eight.store_le64(8 * b, packed)
+  }
+
+  for b in 0..blocks {
+    block_start = start + b * block_size
+    edit eight = offsets[count..count + 8]
+    for n in 0..8 { eight[n] = block_start + first_eight[8 * b + n] }
+    var remaining = rest[b], next = count + 8
     while remaining != 0 {
-      marks.push(start + masks.first_set_bit(remaining))
+      offsets[next] = block_start + masks.first_set_bit(remaining)
       remaining = masks.clear_first_set_bit(remaining)
+      next += 1
     }
+
+    count += bits[b].count_ones()
+  }
+
+  count
+}
+
+// Checks a stretch's characters beyond ASCII. `checked` is the end of the last one that was valid.
+inline fn find_invalid_utf8(text: [u8], start: Size, bytes: Masks, edit checked: Int) -> Int? {
+  var unchecked_blocks = u64(masks.bitmask_x32(b => bytes[b] != 0))
+  while unchecked_blocks != 0 {
+    block = masks.first_set_bit(unchecked_blocks)
+    unchecked_blocks = masks.clear_first_set_bit(unchecked_blocks)
+    var remaining = bytes[block]
+    while remaining != 0 {
+      at = start + block * block_size + masks.first_set_bit(remaining)
+      remaining = masks.clear_first_set_bit(remaining)
+      if at < checked { continue }
+      (_, size) = text.decode_char(at) else return at
+      checked = at + size
+    }
+  }
+
+  none
+}
+
+// The text has to begin outside quotes, and may end anywhere. The marks are written over `spare`.
+pub simd fn scan(text: [u8], take spare: List<Int> = []) -> Scan {
+  var found = Scan { marks: spare }, mark_count = 0, checked = 0
+  var kinds = Kinds {}, carry = Carry {}, marks: Masks = [0; blocks]
+  var padded = [u8(' '); stretch_size]
+  whole_size = text.size - text.size % stretch_size
+  padded[..text.size - whole_size].copy_from(text[whole_size..])
+
+  for start in 0..text.size by stretch_size {
+    kinds.read(if start < whole_size { text[start..start + stretch_size] } else { padded[..] })
 
     // A backslash at the very end escapes the padding, which isn't a flaw in the text.
-    if found.first_flaw() is some((lane, flaw)) and start + lane < text.size {
-      marks.retain(mark => mark < start + lane)
-      return Scan { marks, flaw: (start + lane, flaw) }
+    if kinds.find_marks(edit carry, edit marks) is some((at, flaw)) and start + at < text.size {
+      return Scan { ..scan(text[..start + at]), flaw: (start + at, flaw) }
+    }
+
+    found.marks.grow_to(mark_count + bit_count(marks) + 8, 0)
+    mark_count += add_offsets(start, marks, edit found.marks[mark_count..])
+    found.line_breaks += bit_count(kinds.line_breaks)
+    if found.invalid_utf8 is none {
+      found.invalid_utf8 = find_invalid_utf8(text, start, kinds.beyond_ascii, edit checked)
     }
   }
 
-  Scan { marks }
+  found.marks.truncate(mark_count)
+  found
+}
+
+inline fn bit_count(bits: Masks) -> Int {
+  var count = 0
+  for b in 0..blocks { count += bits[b].count_ones() }
+  count
 }

@@ -1,4 +1,11 @@
 fn plain_scan(text: [u8]) -> Scan {
+  found = plain_marks(text)
+  sound = text[..found.flaw?.0 else text.size]
+  line_breaks = sound.count(byte => byte == '\n')
+  Scan { ..found, line_breaks, invalid_utf8: sound.find_invalid_utf8() }
+}
+
+fn plain_marks(text: [u8]) -> Scan {
   var marks = List<Int>(), is_quoted = false, is_escaped = false, follows_quote = false
   for at, byte in text {
     is_blank = " \t\r\n".bytes.has(byte)
@@ -51,6 +58,26 @@ test "runs of backslashes and spaces carry across blocks" {
       }
     }
   }
+}
+
+test "escapes, quotes, spaces and characters carry across stretches" {
+  spaces = " ".repeat(each(1, 64, stretch_size + 70))
+  backslashes = `\`.repeat(spaces.size)
+  for lead in stretch_size - 5..stretch_size + 2 {
+    opening = "'" + "a".repeat(lead)
+    for rest in ["{backslashes}',',", "'{spaces},", "'{spaces}x,", "🙂',\n"] {
+      expect scan(opening + rest) == plain_scan(opening + rest)
+    }
+  }
+}
+
+test "a block can be full of marks" {
+  expect scan(",".repeat(3000), spare: [7, 7]).marks == List.filled_by(3000, at => at)
+}
+
+test "the first byte that isn't UTF-8 is found" (lead: u8, valid: Text, bytes: List<u8>) {
+  text = concat([" ".repeat(lead), valid.bytes.filter(b => b >= 0x80), bytes.map(b => b | 0x80)])
+  expect scan(text) == plain_scan(text)
 }
 
 test "every byte is classified as a plain scan would, wherever it stands" {

@@ -45,7 +45,7 @@ fn salt_of(key: Key, action: Action) -> u64 {
 
 pub fn rewrite(key: Key, batch: Batch) -> List<u8> {
   text = batch.text[..]
-  valid_utf8_size = text.find_invalid_utf8() else text.size
+  valid_utf8_size = batch.invalid_utf8 else text.size
   var output = List<u8>(), copied = 0, pending = Pending { key }
   output.reserve(text.size)
 

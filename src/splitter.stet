@@ -2,6 +2,7 @@
 //
 // This is the only stage that has to see the dump in order. It checks the punctuation, and leaves
 // the values alone, so that batches can then be rewritten side by side.
+import hint
 import ./marks { Scan }
 import ./policy { Plan, Policy }
 import ./refusal { Reason, Refusal }
@@ -11,7 +12,13 @@ import ./schema { Column, ColumnName }
 // parenthesis, and then a comma or a semicolon.
 pub data Run { plan: Frozen<Plan>, first_mark: Int, first_row: Int, row_count: Int }
 
-pub data Batch { text: List<u8>, marks: List<Int>, runs: List<Run>, first_line: Int }
+pub data Batch {
+  text: List<u8>,
+  marks: List<Int>,
+  runs: List<Run>,
+  first_line: Int,
+  invalid_utf8: Int?,
+}
 
 type Table { plan: Frozen<Plan>, row_count: Int = 0 }
 type Place = between_statements | in_rows(table_name: Text) | after_end
@@ -88,12 +95,13 @@ fn Splitter.cut_scanned(edit self, take text: List<u8>, take scan: Scan, is_last
 
   Window { marks: found, runs, at: end, first_line, .. } = take window
   @retry_size = 0
+  scanned = scan.flaw?.0 else text.size
+  @line += scan.line_breaks - text[end..scanned].count(byte => byte == '\n')
   @leftover = text.split_off(end)
-  @line = line_at(text, first_line, end)
-  Batch { text, marks: found, runs, first_line }
+  Batch { text, marks: found, runs, first_line, invalid_utf8: scan.invalid_utf8 }
 }
 
-pub simd fn line_at(text: [u8], first_line: Int, offset: Int) -> Int {
+pub fn line_at(text: [u8], first_line: Int, offset: Int) -> Int {
   first_line + text[..offset].count(byte => byte == '\n')
 }
 
@@ -166,16 +174,54 @@ fn Splitter.accept_rows(edit self, table_name: Str, edit window: Window) -> Bool
       fail window.refusal_here(:wrong_count(table_name, entry.row_count + 1, expected, found))
     }
 
-    entry.row_count += 1
-    window.runs[window.runs.size - 1].row_count += 1
-    window.accept_through(closing + 1)
-    if window.mark(closing + 1) == ';' {
+    // The rows that follow are usually sound too, and any that isn't comes round again.
+    count = 1 + count_sound_rows(window.text, window.marks[closing + 1..], expected)
+    last = closing + 1 + (count - 1) * (expected + 2)
+    entry.row_count += count
+    window.runs[window.runs.size - 1].row_count += count
+    window.accept_through(last)
+    if window.mark(last) == ';' {
       @place = :between_statements
       return true
     }
   }
 
   false
+}
+
+// Counts the well-formed rows that continue a statement. The first mark is the one after a row.
+fn count_sound_rows(text: [u8], offsets: [Int], columns: Size) -> Int {
+  hint.no_inline()
+  var count = 0, first: Size = 0, separator = text[offsets[0]]
+  while separator == ',' and first + columns + 2 < offsets.size {
+    (opening, closing) = (offsets[first + 1], offsets[first + columns + 1])
+    following = offsets[first + columns + 2]
+    for comma in offsets[first + 2..first + columns + 1] {
+      if text[comma] != ',' { return count }
+    }
+
+    separator = text[following]
+    is_sound = text[opening] == '('
+      and text[closing] == ')'
+      and separator is ',' | ';'
+      and is_blank_between(text, offsets[first], opening)
+      and is_blank_between(text, closing, following)
+    if not is_sound { break }
+    count += 1
+    first += columns + 2
+  }
+
+  count
+}
+
+inline fn is_blank_between(text: [u8], mark: Int, next_mark: Int) -> Bool {
+  var at = next_mark - 1
+  while at > mark {
+    if not marks.is_space(text[at]) { return false }
+    at -= 1
+  }
+
+  true
 }
 
 // END is held back until the input has ended, so that only a complete output has one.

@@ -34,6 +34,9 @@ pub fn Relay.pass_on(edit self, take splitter: Splitter) {
 port type Lockers<T: Owned> { by_core: Map<Int, T> = Map() }
 
 locked port Buffers = Lockers<List<u8>>
+locked port Workspaces = Lockers<Workspace>
+
+type Workspace { marks: List<Int> = [] }
 
 pub fn Lockers.fetch<T: Owned>(edit self, core: Int) -> T? { @by_core.swap_remove(core) }
 
@@ -49,7 +52,8 @@ fn wait_for_turn(piece: Int) -> Splitter? {
 
 fn disguise_piece(input: Input, key: Key, take piece: Piece) -> List<u8> {
   text = input.load(take piece.content, spare_buffer)
-  scan = marks.scan(text)
+  var workspace = Workspaces.fetch(ThisCore.me()) else Workspace {}
+  scan = marks.scan(text, workspace.marks.take())
 
   var splitter = wait_for_turn(piece.number) else return []
   cut = splitter.cut(text, scan, piece.is_last)
@@ -58,6 +62,8 @@ fn disguise_piece(input: Input, key: Key, take piece: Piece) -> List<u8> {
   batch = take cut else return []
   output = rewriter.rewrite(key, batch)
   Buffers.store(ThisCore.me(), take batch.text)
+  workspace.marks = take batch.marks
+  Workspaces.store(ThisCore.me(), workspace)
   output
 }
 
@@ -68,7 +74,9 @@ pub fn disguise(
   key: Key,
   piece_size: Int = pieces.usual_size,
 ) -> List<(Text, Int)> {
-  with Turns = Relay { splitter: Splitter.new(policy) }, Buffers = Lockers<List<u8>> {} {
+  with Turns = Relay { splitter: Splitter.new(policy) },
+      Buffers = Lockers<List<u8>> {},
+      Workspaces = Lockers<Workspace> {} {
     (piece_count, _) = cores.fold_stream(
       Divider.new(piece_size),
       (edit divider) => divider.next(input, spare_buffer),
