@@ -53,6 +53,22 @@ test "a value that doesn't fit its column is located, but not shown" with scenar
   })
 }
 
+test "of two bad values, the one that comes first in the dump is reported" with scenarios {
+  with_tool(() => {
+    expect disguise(
+      "t.a keep\nt.b keep",
+      "TABLE t (a INT, b INT); ROWS t (1, x), (x, 1); END;",
+    ).stderr == "disguise: line 1: t.b in row 1 isn't a valid INT\n"
+  })
+}
+
+test "blanks can be longer than the values that they replace" with scenarios {
+  dump = "TABLE t (a INT NULL); ROWS t {"(7),".repeat(99)}(7); END;"
+  with_tool(() => {
+    expect disguise("t.a blank", dump).stdout == dump.replace("7", "NULL")
+  })
+}
+
 test "a policy or a file that can't be used exits with 2" with scenarios {
   with_tool(() => {
     expect disguise("t.a keep\nt.a keep", "END;") == CommandResult {

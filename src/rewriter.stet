@@ -1,15 +1,17 @@
-// Checks each value in a batch, and applies its column's rule. All other bytes are copied.
+// Checks each value in a batch, and applies its column's rule in place.
+//
+// It takes 64 rows of a table at a time, and goes through them a column at a time.
 import ./aliases
+import ./blanks
+import ./cells { Cells, Edges, LaneCount, lanes }
 import ./cipher { Key, Pair }
 import ./dates
 import ./identifiers
-import ./marks
-import ./policy { Action }
+import ./policy { Action, Rule }
 import ./refusal { Refusal }
-import ./schema { Column }
 import ./splitter { Batch }
 
-// A value that waits in the output for its substitute, which has the same size.
+// A value that waits in the text for its substitute, which has the same size.
 type Slot { start: Int, end: Int, salt: u64, is_date: Bool }
 
 // A batch's substitutes are worked out together, so that they can fill the cipher's lanes.
@@ -36,6 +38,9 @@ fn Pending.substitute_all(edit self, edit output: [u8]) {
       identifiers.write(@key, slot.salt, @pairs[index], edit value)
     }
   }
+
+  @slots.clear()
+  @pairs.clear()
 }
 
 // Each group has a salt of its own, so that different groups get unrelated substitutes.
@@ -43,71 +48,108 @@ fn salt_of(key: Key, action: Action) -> u64 {
   if action is :substitute(group) { key.hash(0, group) } else { 0 }
 }
 
-pub fn rewrite(key: Key, batch: Batch) -> List<u8> {
-  text = batch.text[..]
-  valid_utf8_size = batch.invalid_utf8 else text.size
-  var output = List<u8>(), copied = 0, pending = Pending { key }
-  output.reserve(text.size)
+// One core's rewriter.
+pub type Rewriter { key: Key, pending: Pending }
 
+// Columns aren't checked in the dump's order, so this value may not be the first bad one.
+type SomeBadValue {}
+
+pub fn Rewriter.new(key: Key) -> Rewriter { Rewriter { key, pending: Pending { key } } }
+
+// Leaves the output in the batch's text.
+pub fn Rewriter.rewrite(edit self, edit batch: Batch) {
+  if batch.invalid_utf8 is some(at) and at < batch.text.size { fail first_bad_value(batch) }
+  batch.text.grow_by(cells.padding, ' ')
+
+  // A table's rows share the lanes even if other tables' statements come between them.
+  by_table = batch.runs.sorted_indexes((a, b) => a.table_number < b.table_number)
+  for runs in by_table.chunks_by(index => batch.runs[index].table_number) {
+    @rewrite_table(edit batch, runs) catch SomeBadValue(_) { fail first_bad_value(batch) }
+  }
+
+  @pending.substitute_all(edit batch.text)
+  blanks.apply(edit batch)
+}
+
+fn Rewriter.rewrite_table(edit self, edit batch: Batch, runs: [Int]) {
+  plan = batch.runs[runs[0]].plan
+  salts = plan.rules.map(rule => salt_of(@key, rule.action))
+  var rows = [0; lanes], count = 0
+  for index in runs {
+    run = batch.runs[index]
+    for mark in run.first_mark..run.opening_mark(run.row_count) by plan.rules.size + 2 {
+      if count == lanes {
+        @rewrite_rows(edit batch.text, batch.marks, plan.rules, salts, rows, count)
+        count = 0
+      }
+
+      rows[count] = mark
+      count += 1
+    }
+  }
+
+  @rewrite_rows(edit batch.text, batch.marks, plan.rules, salts, rows, count)
+}
+
+fn Rewriter.rewrite_rows(
+  edit self,
+  edit text: [u8],
+  marks: [Int],
+  rules: [Rule],
+  salts: [u64],
+  rows: [Int; lanes],
+  count: LaneCount,
+) {
+  var edges = [Edges {}; 2]
+  edges[0].read(text, marks, rows, count, 0)
+  for column, rule in rules {
+    edges[(column + 1) % 2].read(text, marks, rows, count, column + 1)
+    values = Cells.between(text, edges[column % 2], edges[(column + 1) % 2], count)
+    @rewrite_column(edit text, rule, salts[column], values)
+  }
+}
+
+fn Rewriter.rewrite_column(edit self, edit text: [u8], rule: Rule, salt: u64, values: Cells) {
+  if values.nulls != 0 and not rule.column.is_nullable { fail SomeBadValue {} }
+  present = values.spans.used() & ~values.nulls
+  if rule.column.kind is :text {
+    if values.strings != present { fail SomeBadValue {} }
+    if rule.action is :keep | :blank { return }
+  }
+
+  cells.each_of(present, k => {
+    start = values.spans.starts[k]
+    @rewrite_value(edit text, rule, salt, start, start + values.spans.sizes[k])
+  })
+}
+
+fn Rewriter.rewrite_value(edit self, edit text: [u8], rule: Rule, salt: u64, start: Int, end: Int) {
+  if not rule.column.accepts(text[start..end]) { fail SomeBadValue {} }
+  match rule.action {
+    :keep | :blank => {}
+    :alias => aliases.write(@key, edit text[start..end])
+    :substitute(_) =>
+      @pending.add(Slot { start, end, salt, is_date: rule.column.kind is :date }, text[start..end])
+  }
+}
+
+// Some values may have been rewritten already, but those were valid and still are.
+fn first_bad_value(batch: Batch) -> Refusal {
+  valid_utf8_size = batch.invalid_utf8 else batch.text.size
   for run in batch.runs {
-    rules = run.plan.rules[..]
-    salts = rules.map(rule => salt_of(key, rule.action))
     for row in 0..run.row_count {
-      row_marks = batch.marks[run.first_mark + row * (rules.size + 2)..]
-      for index, rule in rules {
-        (start, end) = trim(text, row_marks[index] + 1, row_marks[index + 1])
-        value = text[start..end]
-        if end > valid_utf8_size or not rule.column.accepts(value) {
-          fail Refusal {
-            line: splitter.line_at(text, batch.first_line, start),
+      row_marks = batch.marks[run.opening_mark(row)..]
+      for index, rule in run.plan.rules {
+        (start, end) = cells.trim(batch.text, row_marks[index] + 1, row_marks[index + 1])
+        if end > valid_utf8_size or not rule.column.accepts(batch.text[start..end]) {
+          return Refusal {
+            line: splitter.line_at(batch.text, batch.first_line, start),
             reason: :bad_value(rule.column.name, run.first_row + row, rule.column.kind),
-          }
-        }
-
-        match rule.action {
-          :keep => {}
-          :blank => {
-            output.extend(text[copied..start])
-            add_blank(rule.column, edit output)
-            copied = end
-          }
-          :alias => if not schema.is_null(value) {
-            output.extend(text[copied..end])
-            copied = end
-            aliases.write(key, edit output[output.size - value.size..])
-          }
-          :substitute(_) => if not schema.is_null(value) {
-            shift = output.size - copied
-            is_date = rule.column.kind is :date
-            slot = Slot { start: start + shift, end: end + shift, salt: salts[index], is_date }
-            pending.add(slot, value)
           }
         }
       }
     }
   }
 
-  output.extend(text[copied..])
-  pending.substitute_all(edit output)
-  output
-}
-
-inline fn trim(text: [u8], from: Int, to: Int) -> (Int, Int) {
-  var start = from, end = to
-  while start < end and marks.is_space(text[start]) { start += 1 }
-  while start < end and marks.is_space(text[end - 1]) { end -= 1 }
-  (start, end)
-}
-
-fn add_blank(column: Column, edit output: List<u8>) {
-  match column.kind {
-    _ if column.is_nullable => output.extend("NULL")
-    :int => output.push('0')
-    :decimal(places) => {
-      output.extend("0.")
-      output.grow_by(places, '0')
-    }
-    :date => output.extend("1970-01-01")
-    :text => output.extend("''")
-  }
+  panic("the batch has a bad value")
 }

@@ -1,5 +1,6 @@
 // Compares the splitter and the rewriter together with the plain parser, on generated dumps.
 import random { Rng }
+import ./marks
 import ./plain
 import ./policy { Policy }
 import ./splitter { Splitter }
@@ -28,12 +29,13 @@ type Sample { dump: List<u8> = [], actions: Map<Text, Text> = Map() }
 fn Sample.disguise(self, step: Int) -> List<u8>? {
   lines = @actions.map((name, action) => "{name} {action}")
   var cutter = Splitter.new(Policy.parse(lines.join("\n")))
-  var output = List<u8>()
+  var rewriter = Rewriter.new(test_key), output = List<u8>()
   {
     for start in 0..=@dump.size by step {
       piece = @dump[start..].first_items(step)
-      batch = cutter.cut(piece, marks.scan(piece), piece.size < step) else continue
-      output.append(rewrite(test_key, batch))
+      var batch = cutter.cut(piece, marks.scan(piece), piece.size < step) else continue
+      rewriter.rewrite(edit batch)
+      output.extend(batch.text)
     }
 
     _ = cutter.finish()
@@ -152,4 +154,69 @@ test "a damaged dump is refused exactly when the plain parser refuses it" (seed:
 
     expect sample.disguise(1 + rng.below(300)) == sample.plain_disguise()
   }
+}
+
+fn any_characters(edit rng: Rng, characters: Str, count: Int) -> Text {
+  choices = characters.char_list()
+  List.filled_by(count, _ => "{choices[rng.below(choices.size)]}").join("")
+}
+
+// The values of a long column vary around one size, since that decides which code they reach.
+fn value_of_size(edit rng: Rng, kind: Str, size: Int) -> Text {
+  count = rng.below(size + 1)
+  if kind == "DATE" {
+    year = pick(edit rng, ["0000", "1896", "1900", "2023", "2024", "2024", "9999"])
+    return "{year}-{(1 + rng.below(12)).zero_pad(2)}-{(1 + rng.below(1 + size * 2)).zero_pad(2)}"
+  }
+
+  if kind == "TEXT" {
+    characters = pick(edit rng, ["0019-", "azAZ09@. ", "lnrZz", "ab ", "aé’ 9李", "/:[`\{~"])
+    escape = pick(edit rng, ["", "", "", "", `\n`, `\\n`, `\'`])
+    return "'{any_characters(edit rng, characters, count * size / 2)}{escape}'"
+  }
+
+  places = kind.trim_prefix("DECIMAL ").to_int() else 0
+  whole = any_characters(edit rng, "0123456789", count).to_int() else 0
+  fraction = if places > 0 { ".{any_characters(edit rng, "0059", places)}" } else { "" }
+  is_zero = whole == 0 and fraction.bytes.all(byte => byte is '0' | '.')
+  "{if is_zero { "" } else { pick(edit rng, ["", "-"]) }}{whole}{fraction}"
+}
+
+// One table with enough rows to fill the lanes.
+fn long_sample(edit rng: Rng, kind: Str) -> Sample {
+  var sample = Sample {}
+  last_action = if kind == "TEXT" { "alias" } else { "substitute x" }
+  names = ["a", "b"].first_items(1 + rng.below(2)).list()
+  for name in names {
+    sample.actions["t.{name}"] = pick(edit rng, ["keep", "blank", "substitute {name}", last_action])
+  }
+
+  null = pick(edit rng, ["", "NULL"])
+  size = 1 + rng.below(13)
+  sample.add(edit rng, ["TABLE t (", names.map(name => "{name} {kind} {null}").join(","), ")"])
+  for row in 0..60 + rng.below(80) {
+    sample.add(edit rng, [if row == 0 or rng.below(50) == 0 { ";ROWS t" } else { "," }])
+    for index in 0..names.size {
+      is_null = null != "" and rng.below(5) == 0
+      value = if is_null { "NULL" } else { value_of_size(edit rng, kind, size) }
+      sample.add(edit rng, [if index == 0 { "(" } else { "," }, value])
+    }
+
+    sample.add(edit rng, [")"])
+  }
+
+  sample.add(edit rng, [";END;"])
+  sample
+}
+
+test "long columns match the plain parser's, whole or damaged" (seed: u64) {
+  var rng = random.new(seed)
+  kinds = ["INT", "DECIMAL 1", "DECIMAL 2", "DECIMAL 7", "DECIMAL 8", "DATE", "DATE"]
+  var sample = long_sample(edit rng, if rng.below(2) == 0 { "TEXT" } else { pick(edit rng, kinds) })
+  expected = sample.plain_disguise() else panic("a generated dump is well formed")
+  expect sample.disguise(500 + rng.below(5000)) == expected
+
+  damage = "'-./0139:Nx "
+  sample.dump[sample.dump.size - 1 - rng.below(sample.dump.size / 2)] = damage[rng.below(12)]
+  expect sample.disguise(sample.dump.size + 1) == sample.plain_disguise()
 }

@@ -10,7 +10,15 @@ import ./schema { Column, ColumnName }
 
 // Consecutive rows of one table. Each row has a mark before each of its values, then a closing
 // parenthesis, and then a comma or a semicolon.
-pub data Run { plan: Frozen<Plan>, first_mark: Int, first_row: Int, row_count: Int }
+pub data Run {
+  plan: Frozen<Plan>,
+  table_number: Int,
+  first_mark: Int,
+  first_row: Int,
+  row_count: Int,
+}
+
+pub inline fn Run.opening_mark(self, row: Int) -> Int { @first_mark + row * (@plan.rules.size + 2) }
 
 pub data Batch {
   text: List<u8>,
@@ -20,7 +28,7 @@ pub data Batch {
   invalid_utf8: Int?,
 }
 
-type Table { plan: Frozen<Plan>, row_count: Int = 0 }
+type Table { plan: Frozen<Plan>, number: Int, row_count: Int = 0 }
 type Place = between_statements | in_rows(table_name: Text) | after_end
 
 pub type Splitter {
@@ -153,7 +161,7 @@ fn Splitter.accept_table(edit self, name: Str, edit window: Window) -> Bool {
   }
 
   plan = @policy.plan(columns) catch e { fail window.refusal_here(:unsuitable_policy(e)) }
-  @tables[name] = Table { plan: Frozen.of(plan) }
+  @tables[name] = Table { plan: Frozen.of(plan), number: @tables.size }
   window.accept_through(closing + 1)
   true
 }
@@ -161,9 +169,6 @@ fn Splitter.accept_table(edit self, name: Str, edit window: Window) -> Bool {
 fn Splitter.accept_rows(edit self, table_name: Str, edit window: Window) -> Bool {
   edit entry = @tables.get(table_name) else panic("a ROWS heading names a defined table")
   expected = entry.plan.rules.size
-  first_row = entry.row_count + 1
-  window.runs.push(Run { plan: entry.plan, first_mark: window.next_mark, first_row, row_count: 0 })
-
   while window.closing_mark() is some(closing) {
     if not window.is_blank(window.at, window.next_mark) {
       fail window.refusal_here(:bad_punctuation)
@@ -177,8 +182,8 @@ fn Splitter.accept_rows(edit self, table_name: Str, edit window: Window) -> Bool
     // The rows that follow are usually sound too, and any that isn't comes round again.
     count = 1 + count_sound_rows(window.text, window.marks[closing + 1..], expected)
     last = closing + 1 + (count - 1) * (expected + 2)
+    window.add_rows(entry, count)
     entry.row_count += count
-    window.runs[window.runs.size - 1].row_count += count
     window.accept_through(last)
     if window.mark(last) == ';' {
       @place = :between_statements
@@ -247,6 +252,24 @@ fn Splitter.bad_reference(self) -> Reason? {
   }
 
   none
+}
+
+// A run goes on into the next statement if that's for the same table.
+fn Window.add_rows(edit self, entry: Table, count: Int) {
+  if edit @runs.last() is some(run) {
+    if run.table_number == entry.number and run.opening_mark(run.row_count) == @next_mark {
+      run.row_count += count
+      return
+    }
+  }
+
+  @runs.push(Run {
+    plan: entry.plan,
+    table_number: entry.number,
+    first_mark: @next_mark,
+    first_row: entry.row_count + 1,
+    row_count: count,
+  })
 }
 
 inline fn Window.mark(self, index: Int) -> u8 { @text[@marks[index]] }

@@ -8,9 +8,10 @@ import ./cipher { Key }
 import ./marks
 import ./pieces { Divider, Input, Piece }
 import ./policy { Policy }
-import ./rewriter
+import ./rewriter { Rewriter }
 import ./splitter { Splitter }
 
+const locker_size = 2
 const turn_passed = tasks.Notify.new()
 
 pub data LostOutput { cause: io.Error }
@@ -30,17 +31,23 @@ pub fn Relay.pass_on(edit self, take splitter: Splitter) {
   turn_passed.derive(@next_piece).wake_all()
 }
 
-// Holds a value for each core between its pieces, so that its memory stays in that core's cache.
-port type Lockers<T: Owned> { by_core: Map<Int, T> = Map() }
+// Holds a few values for each core between its pieces, so that their memory stays in its cache.
+port type Lockers<T: Owned> { by_core: Map<Int, List<T>> = Map() }
 
 locked port Buffers = Lockers<List<u8>>
 locked port Workspaces = Lockers<Workspace>
 
-type Workspace { marks: List<Int> = [] }
+type Workspace { rewriter: Rewriter, marks: List<Int> = [] }
+type Output { text: List<u8>, core: Int }
 
-pub fn Lockers.fetch<T: Owned>(edit self, core: Int) -> T? { @by_core.swap_remove(core) }
+pub fn Lockers.fetch<T: Owned>(edit self, core: Int) -> T? {
+  @by_core.get_or_insert(core, []).pop()
+}
 
-pub fn Lockers.store<T: Owned>(edit self, core: Int, take value: T) { @by_core[core] = value }
+pub fn Lockers.store<T: Owned>(edit self, core: Int, take value: T) {
+  edit locker = @by_core.get_or_insert(core, [])
+  if locker.size < locker_size { locker.push(value) }
+}
 
 fn spare_buffer() -> List<u8> { Buffers.fetch(ThisCore.me()) else [] }
 
@@ -50,21 +57,29 @@ fn wait_for_turn(piece: Int) -> Splitter? {
   splitter
 }
 
-fn disguise_piece(input: Input, key: Key, take piece: Piece) -> List<u8> {
+fn disguise_piece(input: Input, key: Key, take piece: Piece) -> Output? {
+  core = ThisCore.me()
   text = input.load(take piece.content, spare_buffer)
-  var workspace = Workspaces.fetch(ThisCore.me()) else Workspace {}
+  var workspace = Workspaces.fetch(core) else Workspace { rewriter: Rewriter.new(key) }
   scan = marks.scan(text, workspace.marks.take())
 
-  var splitter = wait_for_turn(piece.number) else return []
-  cut = splitter.cut(text, scan, piece.is_last)
+  var splitter = try wait_for_turn(piece.number)
+  var cut = splitter.cut(text, scan, piece.is_last)
   Turns.pass_on(splitter)
 
-  batch = take cut else return []
-  output = rewriter.rewrite(key, batch)
-  Buffers.store(ThisCore.me(), take batch.text)
-  workspace.marks = take batch.marks
-  Workspaces.store(ThisCore.me(), workspace)
-  output
+  if edit cut is some(batch) {
+    workspace.rewriter.rewrite(edit batch)
+    workspace.marks = batch.marks.take()
+  }
+
+  Workspaces.store(core, workspace)
+  rewritten = try take cut
+  Output { text: take rewritten.text, core }
+}
+
+fn write(take output: Output) {
+  io.write_stdout(output.text) catch e { fail LostOutput { cause: e } }
+  Buffers.store(output.core, take output.text)
 }
 
 // Returns the number of rows in each table.
@@ -84,7 +99,7 @@ pub fn disguise(
       0,
       (take piece) => disguise_piece(input, key, piece),
       (edit count, take output) => {
-        io.write_stdout(output) catch e { fail LostOutput { cause: e } }
+        if take output is some(ready) { write(ready) }
         count += 1
       },
     )
