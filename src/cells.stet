@@ -16,9 +16,9 @@ pub type Words = [u64; lanes]
 pub data Spans { count: LaneCount, starts: [Int; lanes], sizes: [Int; lanes] }
 
 // The mark before each value of a column, and the eight bytes from the one before that mark on.
-pub data Edges { offsets: [Int; lanes] = [0; lanes], bytes: Words = [0; lanes] }
+pub data Edges { offsets: [Size; lanes] = [0; lanes], bytes: Words = [0; lanes] }
 
-pub data Cells { spans: Spans, nulls: u64, strings: u64 }
+pub data Cells { spans: Spans, nulls: u64, strings: u64, negatives: u64 }
 
 pub inline fn has(set: u64, lane: Lane) -> Bool { (set >> lane) & 1 == 1 }
 
@@ -42,6 +42,35 @@ pub inline fn each_lane(count: LaneCount, visit: fn(Lane)) {
 
 pub inline fn Spans.used(self) -> u64 { u64.max_value() >> (lanes - @count) }
 
+// Returns the eight bytes that begin `offset` into each span, even if they go past its end.
+pub fn Spans.load(self, text: [u8], offset: Size) -> Words {
+  shifted = text[offset..]
+  var words: Words = [0; lanes]
+  each_lane(@count, k => { words[k] = shifted.load_le64(@starts[k]) })
+  words
+}
+
+// Flips bits in those bytes. Unlike storing whole words, that can't undo a neighbor's change.
+pub fn Spans.flip(self, edit text: [u8], offset: Size, changes: Words) {
+  edit shifted = text[offset..]
+  for k in 0..@count {
+    shifted.store_le64(@starts[k], shifted.load_le64(@starts[k]) ^ changes[k])
+  }
+}
+
+pub inline fn each_byte(byte: u8) -> u64 { 0x0101_0101_0101_0101 * u64(byte) }
+
+// A mask of a word's first bytes. In a lane where `count` isn't from 1 to 8, it means nothing.
+pub inline fn low_bytes(count: u64) -> u64 { u64.max_value() >> Int((0 -% 8 *% count) & 63) }
+
+// Drops a word's first bytes. In a lane where `count` isn't below 8, it means nothing.
+pub inline fn from_byte(word: u64, count: u64) -> u64 { word >> Int((8 *% count) & 63) }
+
+// Whether each byte is below the same byte of `limits`, which is from 1 to 128.
+pub inline fn are_below(bytes: u64, limits: u64) -> Bool {
+  ((bytes +% (each_byte(0x80) - limits)) | bytes) & each_byte(0x80) == 0
+}
+
 // `rows` has the index in `offsets` of each row's opening parenthesis.
 pub simd fn Edges.read(
   edit self,
@@ -54,14 +83,14 @@ pub simd fn Edges.read(
   of_column = offsets[column..]
   if column > 0 {
     each_lane(count, k => {
-      @offsets[k] = of_column[rows[k]]
-      @bytes[k] = text.load_le64(@offsets[k] - 1)
+      offset = of_column[rows[k]]
+      (@bytes[k], @offsets[k]) = (text.load_le64(offset - 1), offset)
     })
   } else {
     // The text may begin with a parenthesis, and no value ends at one.
     each_lane(count, k => {
-      @offsets[k] = of_column[rows[k]]
-      @bytes[k] = text.load_le64(@offsets[k]) <<% 8
+      offset = of_column[rows[k]]
+      (@bytes[k], @offsets[k]) = (text.load_le64(offset) <<% 8, offset)
     })
   }
 }
@@ -86,7 +115,8 @@ pub simd fn Cells.between(text: [u8], before: Edges, after: Edges, count: LaneCo
   null = u64("NULL".bytes.load_le32(0))
   nulls = masks.bitmask_x64(k => (heads[k] & 0xffff_ffff == null) & (spans.sizes[k] == 4))
   strings = masks.bitmask_x64(k => heads[k] & 0xff == '\'')
-  Cells { spans, nulls: nulls & spans.used(), strings: strings & spans.used() }
+  negatives = masks.bitmask_x64(k => heads[k] & 0xff == '-')
+  Cells { spans, nulls: nulls & spans.used(), strings: strings & spans.used(), negatives }
 }
 
 // The scan has refused all other control characters.

@@ -3,7 +3,7 @@
 import sha256
 import siphash
 
-const rounds = 10
+pub const rounds = 10
 const lanes = 32
 
 pub type Key { bytes: [u8; 16] }
@@ -115,6 +115,29 @@ inline fn scale(hash: u64, radix: u32) -> u64 {
   ((hash >> 32) * u64(radix) + (((hash & 0xffff_ffff) * u64(radix)) >> 32)) >> 32
 }
 
+// SipHash's last word ends with the number of bytes: 8 of tweak, 4 of a half and the round.
+inline fn round_suffix(round: u8) -> u64 { (u64(13) << 56) | (u64(round) << 32) }
+
+// Adds a round's offset for each half below `halves` to a table.
+pub simd fn add_offsets(
+  key: Key,
+  tweak: u64,
+  round: u8,
+  halves: u16,
+  radix: u16,
+  edit table: List<u16>,
+) {
+  state = SipState.new(key).absorb(tweak)
+  var offsets = [u16(0); lanes]
+  for start in 0..Int(halves) by lanes {
+    for k in 0..lanes {
+      offsets[k] = u16(scale(state.absorb(round_suffix(round) | u64(start + k)).finish(), radix))
+    }
+
+    table.extend(offsets.first_items(halves - start))
+  }
+}
+
 // Permutes many pairs side by side, one in each lane. SipHash's first word is the tweak in every
 // round, so it's only absorbed once.
 pub simd fn permute_all(key: Key, edit pairs: [Pair]) {
@@ -138,9 +161,7 @@ pub simd fn permute_all(key: Key, edit pairs: [Pair]) {
 
     for round in 0..rounds {
       side = round % 2
-
-      // SipHash's last word ends with the number of bytes: 8 of tweak, 4 of a half and the round.
-      suffix = (u64(13) << 56) | (u64(round) << 32)
+      suffix = round_suffix(u8(round))
       for k in 0..lanes {
         state = SipState { v0: v0[k], v1: v1[k], v2: v2[k], v3: v3[k] }
         radix = radixes[side][k]

@@ -52,8 +52,13 @@ pub fn to_pair(key: Key, salt: u64, value: [u8]) -> Pair {
     left_radix: left.radix,
     right: right.number,
     right_radix: right.radix,
-    tweak: tweak ^ (u64(left.radix) << 32) ^ u64(right.radix),
+    tweak: tweak_for(tweak, left.radix, right.radix),
   }
+}
+
+// Values of different shapes get unrelated permutations.
+pub inline fn tweak_for(salt: u64, left_radix: u32, right_radix: u32) -> u64 {
+  salt ^ (u64(left_radix) << 32) ^ u64(right_radix)
 }
 
 // Overwrites a value with its substitute. `permuted` is what its own pair was permuted to.

@@ -7,9 +7,15 @@ import ./cells { Cells, Edges, LaneCount, lanes }
 import ./cipher { Key, Pair }
 import ./dates
 import ./identifiers
+import ./numbers { Numbers }
 import ./policy { Action, Rule }
 import ./refusal { Refusal }
+import ./round_tables { RoundTables }
+import ./shelf { Shelf }
 import ./splitter { Batch }
+
+// With fewer values than this, it's quicker to take them one at a time.
+const min_lanes = 8
 
 // A value that waits in the text for its substitute, which has the same size.
 type Slot { start: Int, end: Int, salt: u64, is_date: Bool }
@@ -49,7 +55,7 @@ fn salt_of(key: Key, action: Action) -> u64 {
 }
 
 // One core's rewriter.
-pub type Rewriter { key: Key, pending: Pending }
+pub type Rewriter { key: Key, pending: Pending, round_tables: Shelf<RoundTables> = Shelf.new() }
 
 // Columns aren't checked in the dump's order, so this value may not be the first bad one.
 type SomeBadValue {}
@@ -69,6 +75,7 @@ pub fn Rewriter.rewrite(edit self, edit batch: Batch) {
 
   @pending.substitute_all(edit batch.text)
   blanks.apply(edit batch)
+  @round_tables.end_batch()
 }
 
 fn Rewriter.rewrite_table(edit self, edit batch: Batch, runs: [Int]) {
@@ -112,17 +119,42 @@ fn Rewriter.rewrite_rows(
 fn Rewriter.rewrite_column(edit self, edit text: [u8], rule: Rule, salt: u64, values: Cells) {
   if values.nulls != 0 and not rule.column.is_nullable { fail SomeBadValue {} }
   present = values.spans.used() & ~values.nulls
-  if rule.column.kind is :text {
-    if values.strings != present { fail SomeBadValue {} }
-    if rule.action is :keep | :blank { return }
+  done = match rule.column.kind {
+    :int => @rewrite_numbers(edit text, rule.action, salt, values, 0)
+    :decimal(places) => @rewrite_numbers(edit text, rule.action, salt, values, places)
+    :date => 0
+    :text if values.strings != present => fail SomeBadValue {}
+    :text => if rule.action is :keep | :blank { present } else { 0 }
   }
 
-  cells.each_of(present, k => {
+  cells.each_of(present & ~done, k => {
     start = values.spans.starts[k]
     @rewrite_value(edit text, rule, salt, start, start + values.spans.sizes[k])
   })
 }
 
+// Each function for a kind of value returns the lanes that it has dealt with.
+fn Rewriter.rewrite_numbers(
+  edit self,
+  edit text: [u8],
+  action: Action,
+  salt: u64,
+  values: Cells,
+  places: Int,
+) -> u64 {
+  if places >= round_tables.max_digits { return 0 }
+  short = Numbers.read(text, values, places)
+  if action is :substitute(_) and short.valid != 0 {
+    if values.spans.count < min_lanes { return 0 }
+    key = @key
+    edit tables = @round_tables.table_for(salt, () => RoundTables.new(key, salt)) else return 0
+    short.substitute(edit tables, edit text)
+  }
+
+  short.valid
+}
+
+// The plain way, for any value.
 fn Rewriter.rewrite_value(edit self, edit text: [u8], rule: Rule, salt: u64, start: Int, end: Int) {
   if not rule.column.accepts(text[start..end]) { fail SomeBadValue {} }
   match rule.action {
