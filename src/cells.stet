@@ -42,6 +42,8 @@ pub inline fn each_lane(count: LaneCount, visit: fn(Lane)) {
 
 pub inline fn Spans.used(self) -> u64 { u64.max_value() >> (lanes - @count) }
 
+pub inline fn Spans.end(self, lane: Lane) -> Int { @starts[lane] + @sizes[lane] }
+
 // Returns the eight bytes that begin `offset` into each span, even if they go past its end.
 pub fn Spans.load(self, text: [u8], offset: Size) -> Words {
   shifted = text[offset..]

@@ -3,7 +3,8 @@
 // It takes 64 rows of a table at a time, and goes through them a column at a time.
 import ./aliases
 import ./blanks
-import ./cells { Cells, Edges, LaneCount, lanes }
+import ./calendar { Calendar, Days }
+import ./cells { Cells, Edges, LaneCount, Spans, lanes }
 import ./cipher { Key, Pair }
 import ./dates
 import ./identifiers
@@ -55,7 +56,12 @@ fn salt_of(key: Key, action: Action) -> u64 {
 }
 
 // One core's rewriter.
-pub type Rewriter { key: Key, pending: Pending, round_tables: Shelf<RoundTables> = Shelf.new() }
+pub type Rewriter {
+  key: Key,
+  pending: Pending,
+  round_tables: Shelf<RoundTables> = Shelf.new(),
+  calendars: Shelf<Calendar> = Shelf.new(),
+}
 
 // Columns aren't checked in the dump's order, so this value may not be the first bad one.
 type SomeBadValue {}
@@ -76,6 +82,7 @@ pub fn Rewriter.rewrite(edit self, edit batch: Batch) {
   @pending.substitute_all(edit batch.text)
   blanks.apply(edit batch)
   @round_tables.end_batch()
+  @calendars.end_batch()
 }
 
 fn Rewriter.rewrite_table(edit self, edit batch: Batch, runs: [Int]) {
@@ -122,14 +129,13 @@ fn Rewriter.rewrite_column(edit self, edit text: [u8], rule: Rule, salt: u64, va
   done = match rule.column.kind {
     :int => @rewrite_numbers(edit text, rule.action, salt, values, 0)
     :decimal(places) => @rewrite_numbers(edit text, rule.action, salt, values, places)
-    :date => 0
+    :date => @rewrite_dates(edit text, rule.action, salt, values.spans)
     :text if values.strings != present => fail SomeBadValue {}
     :text => if rule.action is :keep | :blank { present } else { 0 }
   }
 
   cells.each_of(present & ~done, k => {
-    start = values.spans.starts[k]
-    @rewrite_value(edit text, rule, salt, start, start + values.spans.sizes[k])
+    @rewrite_value(edit text, rule, salt, values.spans.starts[k], values.spans.end(k))
   })
 }
 
@@ -152,6 +158,24 @@ fn Rewriter.rewrite_numbers(
   }
 
   short.valid
+}
+
+fn Rewriter.rewrite_dates(
+  edit self,
+  edit text: [u8],
+  action: Action,
+  salt: u64,
+  spans: Spans,
+) -> u64 {
+  days = Days.read(text, spans)
+  if action is :substitute(_) and days.valid != 0 {
+    if spans.count < min_lanes { return 0 }
+    key = @key
+    edit known = @calendars.table_for(salt, () => Calendar.new(key, salt)) else return 0
+    known.substitute(days, spans, edit text)
+  }
+
+  days.valid
 }
 
 // The plain way, for any value.
