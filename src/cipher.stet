@@ -1,10 +1,11 @@
 // A keyed permutation of pairs of numbers in any two ranges, which is what keeps substitutes from
 // colliding. It's a Feistel network with ten rounds, like FF1, with SipHash-1-3 in place of AES.
+import masks
 import sha256
 import siphash
+import ./cells { LaneCount, Words, lanes }
 
 pub const rounds = 10
-const lanes = 32
 
 pub type Key { bytes: [u8; 16] }
 
@@ -59,7 +60,7 @@ fn one_round(key: Key, pair: Pair, round: u8) -> Pair {
   }
 }
 
-// This defines the permutation. The program runs `permute_all`, which has to agree with it.
+// This defines the permutation. The program runs `Pairs.permute`, which has to agree with it.
 pub fn permute(key: Key, pair: Pair, round_count: u8 = rounds) -> Pair {
   // Only the numbers change. Each round swaps their ranges, so an even number restores them.
   claim result.tweak == pair.tweak
@@ -93,17 +94,27 @@ inline fn SipState.new(key: Key) -> SipState {
   }
 }
 
-inline fn SipState.mix(self) -> SipState {
-  (a, c) = (@v0 +% @v1, @v2 +% @v3)
-  (b, d) = (@v1.rotate_left(13) ^ a, @v3.rotate_left(16) ^ c)
-  (v0, v2) = (a.rotate_left(32) +% d, c +% b)
-  SipState { v0, v1: b.rotate_left(17) ^ v2, v2: v2.rotate_left(32), v3: d.rotate_left(21) ^ v0 }
+// The steps of a mix that don't involve v3, which is where a word goes in.
+inline fn SipState.begin_mix(self) -> SipState {
+  sum = @v0 +% @v1
+  SipState { ..self, v0: sum.rotate_left(32), v1: @v1.rotate_left(13) ^ sum }
 }
 
-inline fn SipState.absorb(self, word: u64) -> SipState {
-  mixed = SipState { ..self, v3: @v3 ^ word }.mix()
+inline fn SipState.end_mix(self) -> SipState {
+  sum = @v2 +% @v3
+  v3 = @v3.rotate_left(16) ^ sum
+  (v0, v2) = (@v0 +% v3, sum +% @v1)
+  SipState { v0, v1: @v1.rotate_left(17) ^ v2, v2: v2.rotate_left(32), v3: v3.rotate_left(21) ^ v0 }
+}
+
+inline fn SipState.mix(self) -> SipState { @begin_mix().end_mix() }
+
+inline fn SipState.end_absorbing(self, word: u64) -> SipState {
+  mixed = SipState { ..self, v3: @v3 ^ word }.end_mix()
   SipState { ..mixed, v0: mixed.v0 ^ word }
 }
+
+inline fn SipState.absorb(self, word: u64) -> SipState { @begin_mix().end_absorbing(word) }
 
 inline fn SipState.finish(self) -> u64 {
   mixed = SipState { ..self, v2: @v2 ^ 0xff }.mix().mix().mix()
@@ -138,40 +149,113 @@ pub simd fn add_offsets(
   }
 }
 
-// Permutes many pairs side by side, one in each lane. SipHash's first word is the tweak in every
-// round, so it's only absorbed once.
-pub simd fn permute_all(key: Key, edit pairs: [Pair]) {
+// `hash` of a word's eight bytes, in a form that can go in a lane.
+pub inline fn Key.hash_word(self, tweak: u64, word: u64) -> u64 {
+  SipState.new(self).absorb(tweak).absorb(word).absorb(u64(16) << 56).finish()
+}
+
+// A Draws in each lane. `next` has the hash that each will need next, apart from the `stale` lanes.
+pub type LaneDraws { key: Key, next: Words, stale: u64, fraction: Words, used: Words }
+
+pub inline fn LaneDraws.new(key: Key, seeds: Words) -> LaneDraws {
+  LaneDraws {
+    key,
+    next: seeds,
+    stale: u64.max_value(),
+    fraction: [0; lanes],
+    used: [1 << 32; lanes],
+  }
+}
+
+// A lane whose radix is 1 gets 0, and its later numbers are unaffected.
+pub simd fn LaneDraws.below(edit self, radixes: [u8; lanes]) -> [u8; lanes] {
+  spent = masks.bitmask_x64(k => @used[k] > u32.max_value())
+  if spent & @stale != 0 {
+    keyed = SipState.new(@key)
+    for k in 0..lanes {
+      hash = keyed.absorb(@next[k]).absorb(u64(8) << 56).finish()
+      @next[k] = if cells.has(@stale, k) { hash } else { @next[k] }
+    }
+
+    @stale = 0
+  }
+
+  @stale |= spent
+  var drawn: Words = [0; lanes], narrow = [u8(0); lanes]
+  for k in 0..lanes {
+    is_spent = @used[k] > u32.max_value()
+    fraction = if is_spent { @next[k] } else { @fraction[k] }
+    low = (fraction & 0xffff_ffff) * radixes[k]
+    high = (fraction >> 32) * radixes[k] + (low >> 32)
+    drawn[k] = high >> 32
+    @fraction[k] = (high <<% 32) | (low & 0xffff_ffff)
+    @used[k] = (if is_spent { 1 } else { @used[k] & 0xffff_ffff }) * radixes[k]
+  }
+
+  for k in 0..lanes { narrow[k] = u8.wrap(drawn[k]) }
+  narrow
+}
+
+// A Pair in each lane.
+pub data Pairs {
+  left: [u32; lanes] = [0; lanes],
+  left_radix: [u32; lanes] = [1; lanes],
+  right: [u32; lanes] = [0; lanes],
+  right_radix: [u32; lanes] = [1; lanes],
+  tweak: Words = [0; lanes],
+}
+
+// Permutes at least the first `count` pairs. SipHash's first word is the tweak in every round, so
+// it's only absorbed once, along with the steps of the next mix that don't depend on the second.
+pub simd fn Pairs.permute(edit self, key: Key, count: LaneCount) {
+  keyed = SipState.new(key)
+  var v0: Words = [0; lanes], v1: Words = [0; lanes], v2: Words = [0; lanes], v3: Words = [0; lanes]
+  var halves = [[u64(0); lanes]; 2], radixes = [[u64(0); lanes]; 2]
+  for k in 0..lanes {
+    (halves[0][k], radixes[0][k]) = (@left[k], @left_radix[k])
+    (halves[1][k], radixes[1][k]) = (@right[k], @right_radix[k])
+  }
+
+  for k in 0..lanes {
+    state = keyed.absorb(@tweak[k]).begin_mix()
+    (v0[k], v1[k], v2[k], v3[k]) = (state.v0, state.v1, state.v2, state.v3)
+  }
+
+  used = (count + 7) / 8 * 8
+  for round in 0..rounds {
+    side = round % 2
+    suffix = round_suffix(u8(round))
+    for k in 0..used {
+      state = SipState { v0: v0[k], v1: v1[k], v2: v2[k], v3: v3[k] }
+      hash = state.end_absorbing(suffix | halves[1 - side][k]).finish()
+      halves[side][k] =
+        add_modulo(halves[side][k], scale(hash, u32.wrap(radixes[side][k])), radixes[side][k])
+    }
+  }
+
+  for k in 0..lanes {
+    (@left[k], @right[k]) = (u32(halves[0][k]), u32(halves[1][k]))
+  }
+}
+
+// If the sum is below the radix, subtracting that wraps around to a larger number.
+inline fn add_modulo(a: u64, b: u64, radix: u64) -> u64 { min(a +% b, a +% b -% radix) }
+
+pub fn permute_all(key: Key, edit pairs: [Pair]) {
   tested claim pairs == (old pairs).map(pair => permute(key, pair))
 
-  keyed = SipState.new(key)
-  var v0 = [u64(0); lanes], v1 = [u64(0); lanes], v2 = [u64(0); lanes], v3 = [u64(0); lanes]
-  var tweaks = [u64(0); lanes], halves = [[u64(0); lanes]; 2], radixes = [[u32(1); lanes]; 2]
+  var side_by_side = Pairs {}
   for start in 0..pairs.size by lanes {
     edit group = pairs[start..min(start + lanes, pairs.size)]
     for k, pair in group {
-      (halves[0][k], radixes[0][k]) = (pair.left, pair.left_radix)
-      (halves[1][k], radixes[1][k]) = (pair.right, pair.right_radix)
-      tweaks[k] = pair.tweak
+      (side_by_side.left[k], side_by_side.left_radix[k]) = (pair.left, pair.left_radix)
+      (side_by_side.right[k], side_by_side.right_radix[k]) = (pair.right, pair.right_radix)
+      side_by_side.tweak[k] = pair.tweak
     }
 
-    for k in 0..lanes {
-      state = keyed.absorb(tweaks[k])
-      (v0[k], v1[k], v2[k], v3[k]) = (state.v0, state.v1, state.v2, state.v3)
-    }
-
-    for round in 0..rounds {
-      side = round % 2
-      suffix = round_suffix(u8(round))
-      for k in 0..lanes {
-        state = SipState { v0: v0[k], v1: v1[k], v2: v2[k], v3: v3[k] }
-        radix = radixes[side][k]
-        sum = halves[side][k] + scale(state.absorb(suffix | halves[1 - side][k]).finish(), radix)
-        halves[side][k] = if sum >= radix { sum - radix } else { sum }
-      }
-    }
-
+    side_by_side.permute(key, group.size)
     for k, edit pair in group {
-      pair = Pair { ..pair, left: u32(halves[0][k]), right: u32(halves[1][k]) }
+      pair = Pair { ..pair, left: side_by_side.left[k], right: side_by_side.right[k] }
     }
   }
 }

@@ -25,7 +25,7 @@ test "the order depends on the key and on the tweak" {
 test "every lane agrees with the plain permutation, up to the largest radix" (key: Key, n: u8) {
   var pairs = List.filled_by(n % (3 * lanes), i => {
     radix = u32.max_value() >> (i % 31)
-    Pair { left: radix - 1, left_radix: radix, right: u32(i), right_radix: 100, tweak: u64(i) }
+    Pair { left: radix - 1, left_radix: radix, right: u32(i), right_radix: 200, tweak: u64(i) }
   })
 
   expected = pairs.map(pair => permute(key, pair))

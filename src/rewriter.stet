@@ -8,10 +8,13 @@ import ./cells { Cells, Edges, LaneCount, Spans, lanes }
 import ./cipher { Key, Pair }
 import ./dates
 import ./identifiers
+import ./lane_identifiers
 import ./numbers { Numbers }
 import ./policy { Action, Rule }
 import ./refusal { Refusal }
 import ./round_tables { RoundTables }
+import ./schema { Column }
+import ./sheet { Sheet }
 import ./shelf { Shelf }
 import ./splitter { Batch }
 
@@ -59,6 +62,7 @@ fn salt_of(key: Key, action: Action) -> u64 {
 pub type Rewriter {
   key: Key,
   pending: Pending,
+  sheet: Box<Sheet> = Box.of(Sheet.new()),
   round_tables: Shelf<RoundTables> = Shelf.new(),
   calendars: Shelf<Calendar> = Shelf.new(),
 }
@@ -134,7 +138,14 @@ fn Rewriter.rewrite_column(edit self, edit text: [u8], rule: Rule, salt: u64, va
     :text => if rule.action is :keep | :blank { present } else { 0 }
   }
 
-  cells.each_of(present & ~done, k => {
+  var rest = present & ~done
+  if rule.action is :substitute(_)
+      and rule.column.kind is not :date
+      and rest.count_ones() >= min_lanes {
+    rest &= ~@substitute_identifiers(edit text, rule.column, salt, values.spans, rest)
+  }
+
+  cells.each_of(rest, k => {
     @rewrite_value(edit text, rule, salt, values.spans.starts[k], values.spans.end(k))
   })
 }
@@ -176,6 +187,28 @@ fn Rewriter.rewrite_dates(
   }
 
   days.valid
+}
+
+fn Rewriter.substitute_identifiers(
+  edit self,
+  edit text: [u8],
+  column: Column,
+  salt: u64,
+  spans: Spans,
+  wanted: u64,
+) -> u64 {
+  if column.kind is not :text {
+    cells.each_of(wanted, k => {
+      if not column.accepts(text[spans.starts[k]..spans.end(k)]) { fail SomeBadValue {} }
+    })
+  }
+
+  edit values = @sheet.value
+  values.read(text, spans, wanted)
+  if values.held == 0 { return 0 }
+  lane_identifiers.substitute(@key, salt, spans.count, edit values)
+  values.write(edit text, spans)
+  values.held
 }
 
 // The plain way, for any value.

@@ -1,0 +1,100 @@
+// Up to 64 short ASCII values, turned on their side: row p has byte p of each. So code that walks
+// through one value's symbols can walk through all of theirs at once.
+import masks
+import ./cells { Spans, Words, lanes }
+
+const max_width = 64
+
+pub type Row = [u8; lanes]
+pub type Width = Int where 0 <= it <= max_width
+
+// These fields are those of a symbols.Symbol. A byte that stays as it is has a radix of 1.
+pub data Symbols { bytes: Row, first: Row, radix: Row, digit: Row }
+
+// `held` has the lanes whose values are on the sheet. Only the first `width` rows mean anything.
+pub data Sheet { held: u64, width: Width, rows: [Symbols; max_width] }
+
+pub fn Sheet.new() -> Sheet {
+  empty = Symbols { bytes: [0; lanes], first: [0; lanes], radix: [1; lanes], digit: [0; lanes] }
+  Sheet { held: 0, width: 0, rows: [empty; max_width] }
+}
+
+// Takes the values in the `wanted` lanes, apart from any that are too long or aren't ASCII.
+pub simd fn Sheet.read(edit self, text: [u8], spans: Spans, wanted: u64) {
+  short = masks.bitmask_x64(k => spans.sizes[k] <= max_width) & wanted
+  var sizes: Row = [0; lanes], width: u8 = 0
+  for k in 0..lanes { sizes[k] = u8.wrap(spans.sizes[k]) }
+  for k in 0..lanes {
+    sizes[k] = if cells.has(short, k) { sizes[k] } else { 0 }
+    width = max(width, sizes[k])
+  }
+
+  @width = width
+  for start in 0..@width by 8 {
+    words = spans.load(text, start)
+    var halves = [[u32(0); lanes]; 2], quarters = [[u16(0); lanes]; 4]
+    for n in 0..2 {
+      for k in 0..lanes { halves[n][k] = u32.wrap(words[k] >> (32 * n)) }
+    }
+
+    for n in 0..4 {
+      for k in 0..lanes {
+        quarters[n][k] = u16.wrap(halves[n / 2][k] >> (16 * (n % 2)))
+      }
+    }
+
+    for n in 0..8 {
+      for k in 0..lanes {
+        @rows[start + n].bytes[k] = u8.wrap(quarters[n / 2][k] >> (8 * (n % 2)))
+      }
+    }
+  }
+
+  var escaped: u64 = 0, beyond_ascii: u64 = 0
+  for at in 0..@width {
+    edit row = @rows[at]
+    plain = masks.bitmask_x64(k => u8(at) < sizes[k]) & ~escaped
+    escaped = masks.bitmask_x64(k => row.bytes[k] == '\\') & plain
+    beyond_ascii |= masks.bitmask_x64(k => row.bytes[k] >= 0x80) & plain
+    for k in 0..lanes {
+      byte = if cells.has(plain, k) { row.bytes[k] } else { 0 }
+      (as_digit, as_letter) = (byte -% '0', (byte | 0x20) -% 'a')
+      row.radix[k] = if as_digit < 10 { 10 } else if as_letter < 26 { 26 } else { 1 }
+      row.digit[k] = if as_digit < 10 { as_digit } else if as_letter < 26 { as_letter } else { 0 }
+      row.first[k] = row.bytes[k] -% row.digit[k]
+    }
+  }
+
+  @held = short & ~beyond_ascii
+}
+
+// Puts the values back, with their new digits.
+pub simd fn Sheet.write(self, edit text: [u8], spans: Spans) {
+  for start in 0..@width by 8 {
+    var bytes = [[u8(0); lanes]; 8], quarters = [[u16(0); lanes]; 4], halves = [[u32(0); lanes]; 2]
+    for n in 0..8 {
+      row = @rows[start + n]
+      changed = if start + n < @width { @held } else { 0 }
+      for k in 0..lanes {
+        change = row.bytes[k] ^ (row.first[k] +% row.digit[k])
+        bytes[n][k] = if cells.has(changed, k) { change } else { 0 }
+      }
+    }
+
+    for n in 0..4 {
+      for k in 0..lanes {
+        quarters[n][k] = u16(bytes[2 * n][k]) | (u16(bytes[2 * n + 1][k]) << 8)
+      }
+    }
+
+    for n in 0..2 {
+      for k in 0..lanes {
+        halves[n][k] = u32(quarters[2 * n][k]) | (u32(quarters[2 * n + 1][k]) << 16)
+      }
+    }
+
+    var changes: Words = [0; lanes]
+    for k in 0..lanes { changes[k] = u64(halves[0][k]) | (u64(halves[1][k]) << 32) }
+    spans.flip(edit text, start, changes)
+  }
+}
