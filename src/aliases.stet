@@ -6,14 +6,17 @@ import ./cipher { Draws, Key }
 import ./identifiers
 import ./symbols
 
-const alias_salt: u64 = 0
+pub const salt: u64 = 0
 
 // A letter that's repeated is drawn more often.
-const vowels = "aaaeeeiioou"
-const initials = "aabbcddefghjjkllmmmnoprrssttvw"
-const middles = "bddgkllllmmnnnnrrrrssttv"
-const finals = "dkllmnnnrrsstty"
-const cluster_ends = "cddgkstt"
+pub const vowels = "aaaeeeiioou"
+pub const initials = "aabbcddefghjjkllmmmnoprrssttvw"
+pub const middles = "bddgkllllmmnnnnrrrrssttv"
+pub const finals = "dkllmnnnrrsstty"
+pub const cluster_ends = "cddgkstt"
+
+// One in this many of the possible clusters is made.
+pub const cluster_odds: u8 = 3
 
 pub fn write(key: Key, edit value: [u8]) {
   var at = 0
@@ -31,7 +34,7 @@ fn word_end(value: [u8], from: Int) -> Int {
 }
 
 fn write_word(key: Key, edit word: [u8]) {
-  var draws = Draws.new(key, identifiers.digest(key, alias_salt, word))
+  var draws = Draws.new(key, identifiers.digest(key, salt, word))
   var previous: u8? = none, follows_vowel = false, at = 0
   while symbols.next(word, edit at) is some(symbol) {
     if symbol.first is 'a' | 'A' {
@@ -48,7 +51,9 @@ fn write_word(key: Key, edit word: [u8]) {
   }
 }
 
-inline fn is_vowel(letter: u8) -> Bool { letter is 'a' | 'e' | 'i' | 'o' | 'u' }
+pub inline fn begins_cluster(letter: u8) -> Bool { letter is 'l' | 'n' | 'r' }
+
+pub inline fn is_vowel(letter: u8) -> Bool { letter is 'a' | 'e' | 'i' | 'o' | 'u' }
 
 // Vowels and consonants take turns, apart from the odd cluster such as the "nd" in "Landor".
 // `follows_vowel` says whether the previous letter came after a vowel.
@@ -63,6 +68,7 @@ inline fn next_letters(
     return if is_last { finals } else { middles }
   }
 
-  is_cluster = follows_vowel and not is_last and letter is 'l' | 'n' | 'r' and draws.below(3) == 0
+  is_cluster =
+    follows_vowel and not is_last and begins_cluster(letter) and draws.below(cluster_odds) == 0
   if is_cluster { cluster_ends } else { vowels }
 }

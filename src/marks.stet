@@ -62,7 +62,7 @@ pub inline fn is_space(byte: u8) -> Bool { space_set.has(byte) }
 spec fn bit(mask: u64, k: Int) -> Bool { (mask >> k) & 1 == 1 }
 
 // Returns the bytes that a backslash escapes, and whether the next block's first byte is one.
-inline fn escaped_bytes(backslashes: u64, carry: u64) -> (u64, u64) {
+pub inline fn escaped_bytes(backslashes: u64, carry: u64) -> (u64, u64) {
   require carry <= 1
 
   // A byte is escaped exactly when it follows a backslash that isn't escaped itself.

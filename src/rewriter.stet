@@ -7,6 +7,7 @@ import ./calendar { Calendar, Days }
 import ./cells { Cells, Edges, LaneCount, Spans, lanes }
 import ./cipher { Key, Pair }
 import ./dates
+import ./dictionary { Dictionary }
 import ./identifiers
 import ./lane_identifiers
 import ./numbers { Numbers }
@@ -63,6 +64,7 @@ pub type Rewriter {
   key: Key,
   pending: Pending,
   sheet: Box<Sheet> = Box.of(Sheet.new()),
+  dictionary: Dictionary? = none,
   round_tables: Shelf<RoundTables> = Shelf.new(),
   calendars: Shelf<Calendar> = Shelf.new(),
 }
@@ -84,6 +86,7 @@ pub fn Rewriter.rewrite(edit self, edit batch: Batch) {
   }
 
   @pending.substitute_all(edit batch.text)
+  if edit @dictionary is some(words) { words.finish(edit batch.text, edit @sheet.value) }
   blanks.apply(edit batch)
   @round_tables.end_batch()
   @calendars.end_batch()
@@ -135,7 +138,11 @@ fn Rewriter.rewrite_column(edit self, edit text: [u8], rule: Rule, salt: u64, va
     :decimal(places) => @rewrite_numbers(edit text, rule.action, salt, values, places)
     :date => @rewrite_dates(edit text, rule.action, salt, values.spans)
     :text if values.strings != present => fail SomeBadValue {}
-    :text => if rule.action is :keep | :blank { present } else { 0 }
+    :text => match rule.action {
+      :keep | :blank => present
+      :alias => @write_aliases(edit text, values.spans, present)
+      :substitute(_) => 0
+    }
   }
 
   var rest = present & ~done
@@ -209,6 +216,13 @@ fn Rewriter.substitute_identifiers(
   lane_identifiers.substitute(@key, salt, spans.count, edit values)
   values.write(edit text, spans)
   values.held
+}
+
+fn Rewriter.write_aliases(edit self, edit text: [u8], spans: Spans, wanted: u64) -> u64 {
+  if spans.count < min_lanes { return 0 }
+  if @dictionary is none { @dictionary = Dictionary.new(@key) }
+  edit words = @dictionary else panic("it has just been made")
+  words.write(edit text, spans, wanted, edit @sheet.value)
 }
 
 // The plain way, for any value.

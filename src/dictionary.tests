@@ -1,0 +1,39 @@
+import random
+import ./columns { test_key }
+
+fn plain_alias(original: Str) -> Text? {
+  if original.size > 63 { return none }
+  var value = copy original.bytes
+  aliases.write(test_key, edit value)
+  value.into_text_lossy()
+}
+
+// The second time round, the aliases come from the table.
+fn check(values: [Text]) {
+  var known = Dictionary.new(test_key), scratch = Sheet.new()
+  expected = values.map(value => plain_alias(value))
+  for _ in 0..2 {
+    results = columns.rewritten(values, (edit text, found) => {
+      taken = known.write(edit text, found.spans, found.spans.used(), edit scratch)
+      known.finish(edit text, edit scratch)
+      taken
+    })
+
+    expect results == expected
+  }
+}
+
+test "short texts get the plain code's aliases" (seed: u64) {
+  var rng = random.new(seed)
+  parts = ["a", "Z", "q", " ", "0", "9", `\n`, `\\`, "n", "@", "[", "/", ":", "é", "’", "李"]
+  check(List.filled_by(1 + rng.below(lanes), _ => {
+    variety = 1 + rng.below(parts.size)
+    List.filled_by(rng.below(40), _ => parts[rng.below(variety)]).join("")
+  }))
+}
+
+test "a word isn't taken for a longer or a shorter one that begins the same way" {
+  check(List.filled_by(66, size => "x".repeat(size)))
+}
+
+test "every lane can be full of words" { check(List.filled_by(lanes, _ => "a ".repeat(31) + "b")) }
