@@ -41,7 +41,7 @@ pub simd fn apply(edit batch: Batch) {
       for blank in blanks {
         mark = run.opening_mark(row) + blank.column
         (start, end) =
-          cells.trim(text, batch.marks[mark] + shift + 1, batch.marks[mark + 1] + shift)
+          cells.trim(text, batch.scan.marks[mark] + shift + 1, batch.scan.marks[mark + 1] + shift)
         blank_at = written + (start - unread)
         if unread - written >= overshoot and blank.text.size <= 8 {
           move_quickly(edit text, unread, written, start - unread)
@@ -51,7 +51,8 @@ pub simd fn apply(edit batch: Batch) {
           text.copy_items(unread, written, start - unread)
           unread = end
           if blank_at + blank.text.size > end {
-            room = max_growth * batch.marks.size  // That's enough for every blank in the batch.
+            // That's enough for every blank in the batch.
+            room = max_growth * batch.scan.marks.size
             text.replace_range(end, end, List.filled(room, u8(0)))
             unread += room
             shift += room

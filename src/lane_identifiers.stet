@@ -107,7 +107,7 @@ inline fn deal_back(pairs: Pairs, tails: Row, edit values: Sheet) {
 
 // Vectors can't divide, so this multiplies by 2^35 / radix, rounded up.
 inline fn divide(number: u32, radix: u32) -> u32 {
-  tested claim if radix is 9 | 10 | 26 { result == number / radix }
+  claim if radix is 9 | 10 | 26 { result == number / radix }
 
   inverse: u32 = if radix == 10 {
     0xcccc_cccd

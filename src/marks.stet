@@ -9,6 +9,10 @@ import masks
 const block_size = 64
 const blocks = 32
 const stretch_size = blocks * block_size
+
+// How far past the last mark a vector may write.
+const spare_marks = 16
+
 const odd_bits: u64 = 0xaaaa_aaaa_aaaa_aaaa
 
 pub table Flaw      | message: Str {
@@ -17,16 +21,25 @@ pub table Flaw      | message: Str {
   text_after_quote  | "a closing quote has to end its value"
 }
 
+// In an outline, this bit is set in a mark that has more than space between it and the mark before.
+pub const after_text: u8 = 0x80
+
 // The scan stops at the first flaw, so the other fields only cover the text before it.
 pub data Scan {
-  marks: List<Int>,
+  marks: List<Int> = [],   // their offsets
+  outline: List<u8> = [],  // their bytes
   line_breaks: Int = 0,
   invalid_utf8: Int? = none,
   flaw: (Int, Flaw)? = none,
 }
 
 // What a stretch needs to know about those before it. Each field is 0 or 1.
-type Carry { is_escaped: u64 = 0, is_quoted: u64 = 0, follows_quote: u64 = 0 }
+type Carry {
+  is_escaped: u64 = 0,
+  is_quoted: u64 = 0,
+  follows_quote: u64 = 0,
+  follows_mark: u64 = 1,
+}
 
 type Masks = [u64; blocks]
 
@@ -89,19 +102,24 @@ inline fn quoted_bytes(quotes: u64, carry: u64) -> u64 {
   claim every k in 0..63 { bit(result, k + 1) == (bit(quotes, k + 1) != bit(result, k)) } by bits
 
   var parity = quotes ^ carry
-  parity ^= parity <<% 1
-  parity ^= parity <<% 2
-  parity ^= parity <<% 4
-  parity ^= parity <<% 8
+  parity ^= parity <<% 32
   parity ^= parity <<% 16
-  parity ^ (parity <<% 32)
+  parity ^= parity <<% 8
+  parity ^= parity <<% 4
+  parity ^= parity <<% 2
+  parity ^ (parity <<% 1)
 }
 
-// Returns the first byte after each closing quote that isn't a space, and whether the search for
-// one goes on in the next block. The addition carries a bit along each run of spaces.
-inline fn bytes_after(closing_quotes: u64, spaces: u64, carry: u64) -> (u64, u64) {
-  sum = spaces +% ((closing_quotes <<% 1) | carry)
-  (sum & ~spaces, (closing_quotes | (spaces & ~sum)) >> 63)
+// Returns the first byte after each chosen one that isn't a space, and whether the search for one
+// goes on in the next block. The addition carries a bit along each run of spaces.
+inline fn bytes_after(chosen: u64, spaces: u64, carry: u64) -> (u64, u64) {
+  sum = spaces +% ((chosen <<% 1) | carry)
+  (sum & ~spaces, (chosen | (spaces & ~sum)) >> 63)
+}
+
+// Two masks of 16 take far fewer instructions than one of 32.
+inline fn blocks_where(is_chosen: fn(masks.Lane32) -> Bool) -> u32 {
+  u32(masks.bitmask_x16(b => is_chosen(b))) | (u32(masks.bitmask_x16(b => is_chosen(16 + b))) << 16)
 }
 
 // Returns a bit for each block that gets a carry, and then one for the next stretch. A block either
@@ -126,22 +144,40 @@ inline fn Kinds.read(edit self, stretch: [u8]) {
   }
 }
 
+// The same as `bytes_after`, for a whole stretch.
+inline fn Kinds.after(self, chosen: Masks, edit carry: u64) -> Masks {
+  carries = ripple(
+    blocks_where(b => bytes_after(chosen[b], @spaces[b], 0).1 == 1),
+    blocks_where(b => @spaces[b] == u64.max_value()),
+    carry,
+  )
+
+  carry = (carries >> blocks) & 1
+  var found: Masks = [0; blocks]
+  for b in 0..blocks {
+    found[b] = bytes_after(chosen[b], @spaces[b], (carries >> b) & 1).0
+  }
+
+  found
+}
+
 // Sets the masks of a stretch's marks, and returns its first flaw.
 inline fn Kinds.find_marks(self, edit carry: Carry, edit marks: Masks) -> (Int, Flaw)? {
   escape_carries = ripple(
-    masks.bitmask_x32(b => escaped_bytes(@backslashes[b], 0).1 == 1),
-    masks.bitmask_x32(b => @backslashes[b] == u64.max_value()),
+    blocks_where(b => escaped_bytes(@backslashes[b], 0).1 == 1),
+    blocks_where(b => @backslashes[b] == u64.max_value()),
     carry.is_escaped,
   )
 
   var escaped: Masks = [0; blocks], quoted: Masks = [0; blocks]
   for b in 0..blocks {
     escaped[b] = escaped_bytes(@backslashes[b], (escape_carries >> b) & 1).0
-    quoted[b] = quoted_bytes(@quotes[b] & ~escaped[b], 0)
   }
 
+  for b in 0..blocks { quoted[b] = quoted_bytes(@quotes[b] & ~escaped[b], 0) }
+
   // A block with an odd number of quotes does to later blocks what a quote does to later bytes.
-  odd_blocks = u64(masks.bitmask_x32(b => quoted[b] >> 63 == 1))
+  odd_blocks = u64(blocks_where(b => quoted[b] >> 63 == 1))
   quote_carries = quoted_bytes(odd_blocks << 1, carry.is_quoted)
   var closing: Masks = [0; blocks]
   for b in 0..blocks {
@@ -150,29 +186,19 @@ inline fn Kinds.find_marks(self, edit carry: Carry, edit marks: Masks) -> (Int, 
     marks[b] = @punctuation[b] & ~quoted[b]
   }
 
-  closing_carries = ripple(
-    masks.bitmask_x32(b => bytes_after(closing[b], @spaces[b], 0).1 == 1),
-    masks.bitmask_x32(b => @spaces[b] == u64.max_value()),
-    carry.follows_quote,
-  )
-
-  carry = Carry {
-    is_escaped: (escape_carries >> blocks) & 1,
-    is_quoted: (quote_carries >> blocks) & 1,
-    follows_quote: (closing_carries >> blocks) & 1,
-  }
-
+  carry.is_escaped = (escape_carries >> blocks) & 1
+  carry.is_quoted = (quote_carries >> blocks) & 1
+  after_quotes = @after(closing, edit carry.follows_quote)
   var controls: Masks = [0; blocks]
   var unknown_escapes: Masks = [0; blocks]
   var flaws: Masks = [0; blocks]
   for b in 0..blocks {
-    after_quotes = bytes_after(closing[b], @spaces[b], (closing_carries >> b) & 1).0
     controls[b] = @controls[b] & (quoted[b] | ~@spaces[b])
     unknown_escapes[b] = escaped[b] & ~@escapable[b]
-    flaws[b] = controls[b] | unknown_escapes[b] | (after_quotes & ~@punctuation[b])
+    flaws[b] = controls[b] | unknown_escapes[b] | (after_quotes[b] & ~@punctuation[b])
   }
 
-  flawed_blocks = masks.bitmask_x32(b => flaws[b] != 0)
+  flawed_blocks = blocks_where(b => flaws[b] != 0)
   if flawed_blocks == 0 { return none }
   block = masks.first_set_bit(flawed_blocks)
   first = masks.first_set_bit(flaws[block])
@@ -182,10 +208,20 @@ inline fn Kinds.find_marks(self, edit carry: Carry, edit marks: Masks) -> (Int, 
   (offset, :text_after_quote)
 }
 
-// Adds the offsets of the bits that are set. It writes eight for each block, whether or not it has
-// that many, since a branch on their number would be hard to predict.
-inline fn add_offsets(start: Size, bits: Masks, edit offsets: [Int]) -> Int {
-  var rest = bits, first_eight = [u8(0); 8 * blocks], count = 0
+// Writes the offsets and the outline of a stretch's marks. `after_marks` has those that only follow
+// space. It writes eight for each block, whether or not it has that many, since a branch on their
+// number would be hard to predict.
+inline fn list_marks(
+  stretch: [u8],
+  start: Size,
+  bits: Masks,
+  after_marks: Masks,
+  edit offsets: [Int],
+  edit outline: [u8],
+) {
+  require stretch.size == stretch_size, offsets.size == outline.size
+
+  var rest = bits, first_eight = [u8(0); 8 * blocks + 8], counts = [0; blocks], count = 0
   for b in 0..blocks {
     var packed: u64 = 0
     for n in 0..8 {
@@ -198,24 +234,38 @@ inline fn add_offsets(start: Size, bits: Masks, edit offsets: [Int]) -> Int {
 
   for b in 0..blocks {
     block_start = start + b * block_size
-    edit eight = offsets[count..count + 8]
-    for n in 0..8 { eight[n] = block_start + first_eight[8 * b + n] }
-    var remaining = rest[b], next = count + 8
-    while remaining != 0 {
-      offsets[next] = block_start + masks.first_set_bit(remaining)
-      remaining = masks.clear_first_set_bit(remaining)
-      next += 1
+    var block = [u8(0); block_size]
+    for k in 0..block_size {
+      byte = stretch[b * block_size + k]
+      block[k] = if (after_marks[b] >> k) & 1 == 1 { byte } else { byte | after_text }
     }
 
+    edit block_outline = outline[count..count + spare_marks]
+    edit block_offsets = offsets[count..count + spare_marks]
+    for n in 0..spare_marks { block_outline[n] = block[first_eight[8 * b + n] & 63] }
+    for n in 0..8 { block_offsets[n] = block_start + first_eight[8 * b + n] }
+    counts[b] = count
     count += bits[b].count_ones()
   }
 
-  count
+  var crowded = u64(blocks_where(b => rest[b] != 0))
+  while crowded != 0 {
+    b = masks.first_set_bit(crowded)
+    crowded = masks.clear_first_set_bit(crowded)
+    var remaining = rest[b], next = counts[b] + 8
+    while remaining != 0 {
+      k = masks.first_set_bit(remaining)
+      remaining = masks.clear_first_set_bit(remaining)
+      offsets[next] = start + b * block_size + k
+      outline[next] = stretch[b * block_size + k] | (after_text * u8((~after_marks[b] >> k) & 1))
+      next += 1
+    }
+  }
 }
 
 // Checks a stretch's characters beyond ASCII. `checked` is the end of the last one that was valid.
 inline fn find_invalid_utf8(text: [u8], start: Size, bytes: Masks, edit checked: Int) -> Int? {
-  var unchecked_blocks = u64(masks.bitmask_x32(b => bytes[b] != 0))
+  var unchecked_blocks = u64(blocks_where(b => bytes[b] != 0))
   while unchecked_blocks != 0 {
     block = masks.first_set_bit(unchecked_blocks)
     unchecked_blocks = masks.clear_first_set_bit(unchecked_blocks)
@@ -232,24 +282,39 @@ inline fn find_invalid_utf8(text: [u8], start: Size, bytes: Masks, edit checked:
   none
 }
 
-// The text has to begin outside quotes, and may end anywhere. The marks are written over `spare`.
-pub simd fn scan(text: [u8], take spare: List<Int> = []) -> Scan {
-  var found = Scan { marks: spare }, mark_count = 0, checked = 0
+// The text has to begin outside quotes, and may end anywhere. It reuses the lists in `spare`.
+pub simd fn scan(text: [u8], take spare: Scan = Scan {}) -> Scan {
+  var found = Scan { marks: take spare.marks, outline: take spare.outline }
+  var mark_count = 0
+  var checked = 0
   var kinds = Kinds {}, carry = Carry {}, marks: Masks = [0; blocks]
   var padded = [u8(' '); stretch_size]
   whole_size = text.size - text.size % stretch_size
   padded[..text.size - whole_size].copy_from(text[whole_size..])
 
   for start in 0..text.size by stretch_size {
-    kinds.read(if start < whole_size { text[start..start + stretch_size] } else { padded[..] })
+    stretch = if start < whole_size { text[start..start + stretch_size] } else { padded[..] }
+    kinds.read(stretch)
 
     // A backslash at the very end escapes the padding, which isn't a flaw in the text.
     if kinds.find_marks(edit carry, edit marks) is some((at, flaw)) and start + at < text.size {
       return Scan { ..scan(text[..start + at]), flaw: (start + at, flaw) }
     }
 
-    found.marks.grow_to(mark_count + bit_count(marks) + 8, 0)
-    mark_count += add_offsets(start, marks, edit found.marks[mark_count..])
+    first = replace(edit mark_count, mark_count + bit_count(marks))
+    end = mark_count + spare_marks
+    found.marks.grow_to(end, 0)
+    found.outline.grow_to(end, 0)
+    after_marks = kinds.after(marks, edit carry.follows_mark)
+    list_marks(
+      stretch,
+      start,
+      marks,
+      after_marks,
+      edit found.marks[first..end],
+      edit found.outline[first..end],
+    )
+
     found.line_breaks += bit_count(kinds.line_breaks)
     if found.invalid_utf8 is none {
       found.invalid_utf8 = find_invalid_utf8(text, start, kinds.beyond_ascii, edit checked)
@@ -257,6 +322,7 @@ pub simd fn scan(text: [u8], take spare: List<Int> = []) -> Scan {
   }
 
   found.marks.truncate(mark_count)
+  found.outline.truncate(mark_count)
   found
 }
 

@@ -2,7 +2,12 @@ fn plain_scan(text: [u8]) -> Scan {
   found = plain_marks(text)
   sound = text[..found.flaw?.0 else text.size]
   line_breaks = sound.count(byte => byte == '\n')
-  Scan { ..found, line_breaks, invalid_utf8: sound.find_invalid_utf8() }
+  outline = List.filled_by(found.marks.size, n => {
+    between = text[if n == 0 { 0 } else { found.marks[n - 1] + 1 }..found.marks[n]]
+    text[found.marks[n]] + if between.trim().is_empty() { 0 } else { after_text }
+  })
+
+  Scan { ..found, outline, line_breaks, invalid_utf8: sound.find_invalid_utf8() }
 }
 
 fn plain_marks(text: [u8]) -> Scan {
@@ -36,16 +41,17 @@ fn plain_marks(text: [u8]) -> Scan {
 }
 
 test "only punctuation outside quotes is a mark" {
-  expect scan(`(1,'a,b');`) == Scan { marks: [0, 2, 8, 9] }
-  expect scan(`('\',)','\\')`) == Scan { marks: [0, 7, 12] }
-  expect scan(`('cut, \`) == Scan { marks: [0] }
+  (comma, close) = (after_text | ',', after_text | ')')
+  expect scan(`(1,'a,b');`) == Scan { marks: [0, 2, 8, 9], outline: ['(', comma, close, ';'] }
+  expect scan(`('\',)','\\')`) == Scan { marks: [0, 7, 12], outline: ['(', comma, close] }
+  expect scan(`('cut, \`) == Scan { marks: [0], outline: ['('] }
   expect scan("") == Scan { marks: [] }
 }
 
 test "the scan stops at the first flaw" {
-  expect scan("('a\n')") == Scan { marks: [0], flaw: (3, :control_character) }
-  expect scan(`('\x',1)`) == Scan { marks: [0], flaw: (3, :unknown_escape) }
-  expect scan(`('a' 'b')`) == Scan { marks: [0], flaw: (5, :text_after_quote) }
+  expect scan("('a\n')") == Scan { marks: [0], outline: ['('], flaw: (3, :control_character) }
+  expect scan(`('\x',1)`) == Scan { marks: [0], outline: ['('], flaw: (3, :unknown_escape) }
+  expect scan(`('a' 'b')`) == Scan { marks: [0], outline: ['('], flaw: (5, :text_after_quote) }
 }
 
 test "runs of backslashes and spaces carry across blocks" {
@@ -65,14 +71,15 @@ test "escapes, quotes, spaces and characters carry across stretches" {
   backslashes = `\`.repeat(spaces.size)
   for lead in stretch_size - 5..stretch_size + 2 {
     opening = "'" + "a".repeat(lead)
-    for rest in ["{backslashes}',',", "'{spaces},", "'{spaces}x,", "🙂',\n"] {
+    for rest in ["{backslashes}',',", "'{spaces},", "'{spaces}x,", "🙂',\n", "',{spaces}("] {
       expect scan(opening + rest) == plain_scan(opening + rest)
     }
   }
 }
 
 test "a block can be full of marks" {
-  expect scan(",".repeat(3000), spare: [7, 7]).marks == List.filled_by(3000, at => at)
+  expect scan(",".repeat(3000), spare: Scan { marks: [7, 7] }).marks
+    == List.filled_by(3000, at => at)
 }
 
 test "the first byte that isn't UTF-8 is found" (lead: u8, valid: Text, bytes: List<u8>) {

@@ -76,7 +76,7 @@ pub fn Rewriter.new(key: Key) -> Rewriter { Rewriter { key, pending: Pending { k
 
 // Leaves the output in the batch's text.
 pub fn Rewriter.rewrite(edit self, edit batch: Batch) {
-  if batch.invalid_utf8 is some(at) and at < batch.text.size { fail first_bad_value(batch) }
+  if batch.scan.invalid_utf8 is some(at) and at < batch.text.size { fail first_bad_value(batch) }
   batch.text.grow_by(cells.padding, ' ')
 
   // A table's rows share the lanes even if other tables' statements come between them.
@@ -100,7 +100,7 @@ fn Rewriter.rewrite_table(edit self, edit batch: Batch, runs: [Int]) {
     run = batch.runs[index]
     for mark in run.first_mark..run.opening_mark(run.row_count) by plan.rules.size + 2 {
       if count == lanes {
-        @rewrite_rows(edit batch.text, batch.marks, plan.rules, salts, rows, count)
+        @rewrite_rows(edit batch.text, batch.scan.marks, plan.rules, salts, rows, count)
         count = 0
       }
 
@@ -109,7 +109,7 @@ fn Rewriter.rewrite_table(edit self, edit batch: Batch, runs: [Int]) {
     }
   }
 
-  @rewrite_rows(edit batch.text, batch.marks, plan.rules, salts, rows, count)
+  @rewrite_rows(edit batch.text, batch.scan.marks, plan.rules, salts, rows, count)
 }
 
 fn Rewriter.rewrite_rows(
@@ -238,10 +238,10 @@ fn Rewriter.rewrite_value(edit self, edit text: [u8], rule: Rule, salt: u64, sta
 
 // Some values may have been rewritten already, but those were valid and still are.
 fn first_bad_value(batch: Batch) -> Refusal {
-  valid_utf8_size = batch.invalid_utf8 else batch.text.size
+  valid_utf8_size = batch.scan.invalid_utf8 else batch.text.size
   for run in batch.runs {
     for row in 0..run.row_count {
-      row_marks = batch.marks[run.opening_mark(row)..]
+      row_marks = batch.scan.marks[run.opening_mark(row)..]
       for index, rule in run.plan.rules {
         (start, end) = cells.trim(batch.text, row_marks[index] + 1, row_marks[index + 1])
         if end > valid_utf8_size or not rule.column.accepts(batch.text[start..end]) {

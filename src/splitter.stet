@@ -2,7 +2,6 @@
 //
 // This is the only stage that has to see the dump in order. It checks the punctuation, and leaves
 // the values alone, so that batches can then be rewritten side by side.
-import hint
 import ./marks { Scan }
 import ./policy { Plan, Policy }
 import ./refusal { Reason, Refusal }
@@ -20,13 +19,8 @@ pub data Run {
 
 pub inline fn Run.opening_mark(self, row: Int) -> Int { @first_mark + row * (@plan.rules.size + 2) }
 
-pub data Batch {
-  text: List<u8>,
-  marks: List<Int>,
-  runs: List<Run>,
-  first_line: Int,
-  invalid_utf8: Int?,
-}
+// The scan may go on past the end of the text.
+pub data Batch { text: List<u8>, scan: Scan, runs: List<Run>, first_line: Int }
 
 type Table { plan: Frozen<Plan>, number: Int, row_count: Int = 0 }
 type Place = between_statements | in_rows(table_name: Text) | after_end
@@ -43,7 +37,8 @@ pub type Splitter {
 // The part of the dump that's in memory. Everything before `at` and `next_mark` has been accepted.
 type Window {
   text: [u8],
-  marks: List<Int>,
+  marks: [Int],
+  outline: [u8],
   first_line: Int,
   is_last: Bool,
   at: Int = 0,
@@ -83,7 +78,7 @@ fn Splitter.cut_leftover(edit self, is_last: Bool) -> Batch? {
 
 // The text begins where the last batch ended.
 fn Splitter.cut_scanned(edit self, take text: List<u8>, take scan: Scan, is_last: Bool) -> Batch? {
-  var window = Window { text, marks: take scan.marks, first_line: @line, is_last }
+  var window = Window { text, marks: scan.marks, outline: scan.outline, first_line: @line, is_last }
 
   // Whatever comes before a fault gets a batch of its own, as one of its values may be an earlier
   // fault. The next call meets this one again.
@@ -101,12 +96,12 @@ fn Splitter.cut_scanned(edit self, take text: List<u8>, take scan: Scan, is_last
     return none
   }
 
-  Window { marks: found, runs, at: end, first_line, .. } = take window
+  Window { runs, at: end, first_line, .. } = take window
   @retry_size = 0
   scanned = scan.flaw?.0 else text.size
   @line += scan.line_breaks - text[end..scanned].count(byte => byte == '\n')
   @leftover = text.split_off(end)
-  Batch { text, marks: found, runs, first_line, invalid_utf8: scan.invalid_utf8 }
+  Batch { text, scan, runs, first_line }
 }
 
 pub fn line_at(text: [u8], first_line: Int, offset: Int) -> Int {
@@ -179,8 +174,7 @@ fn Splitter.accept_rows(edit self, table_name: Str, edit window: Window) -> Bool
       fail window.refusal_here(:wrong_count(table_name, entry.row_count + 1, expected, found))
     }
 
-    // The rows that follow are usually sound too, and any that isn't comes round again.
-    count = 1 + count_sound_rows(window.text, window.marks[closing + 1..], expected)
+    count = count_alike(window.outline[window.next_mark..], expected + 2)
     last = closing + 1 + (count - 1) * (expected + 2)
     window.add_rows(entry, count)
     entry.row_count += count
@@ -194,39 +188,11 @@ fn Splitter.accept_rows(edit self, table_name: Str, edit window: Window) -> Bool
   false
 }
 
-// Counts the well-formed rows that continue a statement. The first mark is the one after a row.
-fn count_sound_rows(text: [u8], offsets: [Int], columns: Size) -> Int {
-  hint.no_inline()
-  var count = 0, first: Size = 0, separator = text[offsets[0]]
-  while separator == ',' and first + columns + 2 < offsets.size {
-    (opening, closing) = (offsets[first + 1], offsets[first + columns + 1])
-    following = offsets[first + columns + 2]
-    for comma in offsets[first + 2..first + columns + 1] {
-      if text[comma] != ',' { return count }
-    }
-
-    separator = text[following]
-    is_sound = text[opening] == '('
-      and text[closing] == ')'
-      and separator is ',' | ';'
-      and is_blank_between(text, offsets[first], opening)
-      and is_blank_between(text, closing, following)
-    if not is_sound { break }
-    count += 1
-    first += columns + 2
-  }
-
-  count
-}
-
-inline fn is_blank_between(text: [u8], mark: Int, next_mark: Int) -> Bool {
-  var at = next_mark - 1
-  while at > mark {
-    if not marks.is_space(text[at]) { return false }
-    at -= 1
-  }
-
-  true
+// The first row is well formed, and so are those after it whose outline is the same. Returns how
+// many that makes. A row that begins or ends a statement is no model for others.
+fn count_alike(outline: [u8], marks_per_row: Int) -> Int {
+  if outline[0] != '(' or outline[marks_per_row - 1] != ',' { return 1 }
+  1 + outline.common_prefix(outline[marks_per_row..]).size / marks_per_row
 }
 
 // END is held back until the input has ended, so that only a complete output has one.
@@ -272,7 +238,7 @@ fn Window.add_rows(edit self, entry: Table, count: Int) {
   })
 }
 
-inline fn Window.mark(self, index: Int) -> u8 { @text[@marks[index]] }
+inline fn Window.mark(self, index: Int) -> u8 { @outline[index] & ~marks.after_text }
 
 // Whether there's nothing but space from an offset up to a mark.
 inline fn Window.is_blank(self, offset: Int, mark: Int) -> Bool {

@@ -57,6 +57,7 @@ test "nothing can hide between rows" {
   rows =
     each("(1,'') x,(2,'');", "(1,''),x (2,'');", "(1,''),;", "(1,'')(2,'');", "(1,(2));", "(1,'')")
   expect split("{table_t}ROWS t {rows} END;").starts_with("line 2: a parenthesis")
+  expect split("{table_t}ROWS t (1,''),(1,''),{rows} END;").starts_with("line 2: a parenthesis")
 }
 
 test "an unclosed quote is refused on its own line" {

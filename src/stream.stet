@@ -5,7 +5,7 @@ import io
 import net { ThisCore }
 import tasks
 import ./cipher { Key }
-import ./marks
+import ./marks { Scan }
 import ./pieces { Divider, Input, Piece }
 import ./policy { Policy }
 import ./rewriter { Rewriter }
@@ -37,7 +37,7 @@ port type Lockers<T: Owned> { by_core: Map<Int, List<T>> = Map() }
 locked port Buffers = Lockers<List<u8>>
 locked port Workspaces = Lockers<Workspace>
 
-type Workspace { rewriter: Rewriter, marks: List<Int> = [] }
+type Workspace { rewriter: Rewriter, spare: Scan = Scan {} }
 type Output { text: List<u8>, core: Int }
 
 pub fn Lockers.fetch<T: Owned>(edit self, core: Int) -> T? {
@@ -61,7 +61,7 @@ fn disguise_piece(input: Input, key: Key, take piece: Piece) -> Output? {
   core = ThisCore.me()
   text = input.load(take piece.content, spare_buffer)
   var workspace = Workspaces.fetch(core) else Workspace { rewriter: Rewriter.new(key) }
-  scan = marks.scan(text, workspace.marks.take())
+  scan = marks.scan(text, replace(edit workspace.spare, Scan {}))
 
   var splitter = try wait_for_turn(piece.number)
   var cut = splitter.cut(text, scan, piece.is_last)
@@ -69,7 +69,7 @@ fn disguise_piece(input: Input, key: Key, take piece: Piece) -> Output? {
 
   if edit cut is some(batch) {
     workspace.rewriter.rewrite(edit batch)
-    workspace.marks = batch.marks.take()
+    swap(edit workspace.spare, edit batch.scan)
   }
 
   Workspaces.store(core, workspace)
