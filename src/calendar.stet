@@ -16,19 +16,18 @@ const years = 128
 // For each month, two bits with its days beyond 28. The 29th of February is left to `dates`.
 const extra_days: u64 = 0b11_10_11_10_11_11_10_11_10_11_00_11
 
-// `valid` has the lanes that hold a date. In the others, the year and the code are 0.
+// `valid` has the lanes that hold a date.
 pub type Days { pub readonly valid: u64, years: [u16; lanes], codes: [u16; lanes] }
 
-pub simd fn Days.read(text: [u8], spans: Spans) -> Days {
-  (first_bytes, last_bytes) = (spans.load(text, 0), spans.load(text, 2))
+pub simd fn Days.read(window: [u8], spans: Spans) -> Days {
+  (first_bytes, last_bytes) = (spans.load(window, 0), spans.load(window, 2))
   var packed = [u32(0); lanes]
   for k in 0..lanes {
     digits = first_bytes[k] ^ "0000-00-".bytes.load_le64(0)
     day_digits = (last_bytes[k] ^ cells.each_byte('0')) >> 48
     year = 100 * two_digits(digits) + two_digits(digits >> 16)
     (earlier_months, day) = (two_digits(digits >> 40) -% 1, two_digits(day_digits))
-    is_valid = (spans.sizes[k] == 10)
-      & cells.are_below(digits, 0x01_0a0a_01_0a0a0a0a)
+    is_valid = cells.are_below(digits, 0x01_0a0a_01_0a0a0a0a)
       & cells.are_below(day_digits, cells.each_byte(10))
       & (earlier_months < 12)
       & (day -% 1 < 28 + ((extra_days >> Int(2 * (earlier_months & 15))) & 3))
@@ -36,7 +35,9 @@ pub simd fn Days.read(text: [u8], spans: Spans) -> Days {
   }
 
   var days = Days {
-    valid: masks.bitmask_x64(k => packed[k] != 0) & spans.used(),
+    valid: cells.lanes_where(k => packed[k] != 0)
+      & masks.bitmask_x64(k => spans.sizes[k] == 10)
+      & spans.used(),
     years: [0; lanes],
     codes: [0; lanes],
   }
@@ -55,19 +56,19 @@ inline fn two_digits(bytes: u64) -> u64 { 10 * (bytes & 15) + ((bytes >> 8) & 15
 pub type Calendar { key: Key, salt: u64, entries: List<u16> }
 
 pub fn Calendar.new(key: Key, salt: u64) -> Calendar {
-  Calendar { key, salt, entries: List.filled(years * codes_per_year, 0) }
+  Calendar { key, salt, entries: List.filled(1 << 16, 0) }  // Any u16 is in range.
 }
 
 inline fn era(year: u16) -> u16 { year / years + 1 }
 
 // Writes the substitutes that `dates` would.
-pub simd fn Calendar.substitute(edit self, days: Days, spans: Spans, edit text: [u8]) {
+pub simd fn Calendar.substitute(edit self, days: Days, spans: Spans, edit window: [u8]) {
   var indexes = [u16(0); lanes], found = [u16(0); lanes]
   for k in 0..lanes {
     indexes[k] = days.years[k] % years * codes_per_year + (days.codes[k] & day_mask)
   }
 
-  entries = @entries[..]
+  entries = @entries[..1 << 16]
   for k in 0..lanes { found[k] = entries[indexes[k]] }
   known = masks.bitmask_x64(k => found[k] >> day_bits == era(days.years[k])) & days.valid
 
@@ -83,8 +84,10 @@ pub simd fn Calendar.substitute(edit self, days: Days, spans: Spans, edit text: 
     changes[k] = (u64(months[k]) << 24) | (u64(days_of_month[k]) << 48)
   }
 
-  spans.flip(edit text, 2, changes)
-  if known != days.valid { @learn(days.valid & ~known, days, indexes, spans, edit text) }
+  spans.flip(edit window, 2, changes)
+  if known != days.valid {
+    @learn(days.valid & ~known, days, indexes, spans, edit window)
+  }
 }
 
 inline fn digit_bytes(number: u16) -> u16 { (number / 10) | ((number % 10) << 8) }
@@ -95,13 +98,16 @@ fn Calendar.learn(
   days: Days,
   indexes: [u16; lanes],
   spans: Spans,
-  edit text: [u8],
+  edit window: [u8],
 ) {
   var pairs = List<Pair>(), next = 0
-  cells.each_of(unknown, k => pairs.push(dates.to_pair(@salt, text[spans.starts[k]..spans.end(k)])))
+  cells.each_of(
+    unknown,
+    k => pairs.push(dates.to_pair(@salt, window[spans.starts[k]..spans.end(k)])),
+  )
   cipher.permute_all(@key, edit pairs)
   cells.each_of(unknown, k => {
-    edit value = text[spans.starts[k]..spans.end(k)]
+    edit value = window[spans.starts[k]..spans.end(k)]
     dates.write(pairs[next], edit value)
     next += 1
     code = 32 * (two_digits(value.load_le16(5)) - 1) + two_digits(value.load_le16(8))

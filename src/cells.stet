@@ -1,4 +1,5 @@
 // One column's values in up to 64 rows, with a row in each lane. A u64 stands for a set of lanes.
+import hint
 import masks
 import ./marks
 
@@ -8,19 +9,45 @@ pub const lanes = 64
 // bytes at its end.
 pub const padding = 128
 
+// The rows have to lie within this many bytes. Then an offset is a u16, which makes vectors of them
+// short, and none of them can be out of range.
+pub const window_size = 1 << 16
+
+pub inline fn is_window(text: [u8]) -> Bool { text.size == window_size + padding }
+
 pub type Lane = Int where 0 <= it < lanes
 pub type LaneCount = Int where 1 <= it <= lanes
+pub type Shorts = [u16; lanes]
 pub type Words = [u64; lanes]
 
-// Parts of a text. The lanes from `count` on are unused, but still hold offsets in it.
-pub data Spans { count: LaneCount, starts: [Int; lanes], sizes: [Int; lanes] }
+// How far into a value a word begins.
+pub type Reach = Int where 0 <= it <= padding - 8
 
-// The mark before each value of a column, and the eight bytes from the one before that mark on.
-pub data Edges { offsets: [Size; lanes] = [0; lanes], bytes: Words = [0; lanes] }
+// The index of each row's opening mark, and where their window begins in the text. The lanes from
+// `count` on are unused, and repeat the last row.
+pub type Rows { count: LaneCount, opening_marks: [Int; lanes], pub readonly window_start: Int }
+
+// The mark before each value of a column, the byte before that, and the two after it.
+pub type Edges { offsets: Shorts, before: Shorts, after: Shorts }
+
+// Parts of a window.
+pub data Spans { count: LaneCount, starts: Shorts, sizes: Shorts }
 
 pub data Cells { spans: Spans, nulls: u64, strings: u64, negatives: u64 }
 
 pub inline fn has(set: u64, lane: Lane) -> Bool { (set >> lane) & 1 == 1 }
+
+pub inline fn first_lanes(count: LaneCount) -> u64 { u64.max_value() >> (lanes - count) }
+
+// For a test of Words, four masks of 16 take far fewer instructions than one of 64.
+pub inline fn lanes_where(is_chosen: fn(Lane) -> Bool) -> u64 {
+  var set: u64 = 0
+  for part in 0..4 {
+    set |= u64(masks.bitmask_x16(k => is_chosen(16 * part + k))) << (16 * part)
+  }
+
+  set
+}
 
 pub inline fn each_of<E>(set: u64, visit: fn(Lane) fails E) {
   var rest = set
@@ -30,101 +57,101 @@ pub inline fn each_of<E>(set: u64, visit: fn(Lane) fails E) {
   }
 }
 
-// For work that vectors can't do. It goes four at a time, so it may visit unused lanes too.
-pub inline fn each_lane(count: LaneCount, visit: fn(Lane)) {
-  for group in 0..(count + 3) / 4 {
-    visit(4 * group)
-    visit(4 * group + 1)
-    visit(4 * group + 2)
-    visit(4 * group + 3)
-  }
-}
-
-pub inline fn Spans.used(self) -> u64 { u64.max_value() >> (lanes - @count) }
-
-pub inline fn Spans.end(self, lane: Lane) -> Int { @starts[lane] + @sizes[lane] }
-
-// Returns the eight bytes that begin `offset` into each span, even if they go past its end.
-pub fn Spans.load(self, text: [u8], offset: Size) -> Words {
-  shifted = text[offset..]
-  var words: Words = [0; lanes]
-  each_lane(@count, k => { words[k] = shifted.load_le64(@starts[k]) })
-  words
-}
-
-// Flips bits in those bytes. Unlike storing whole words, that can't undo a neighbor's change.
-pub fn Spans.flip(self, edit text: [u8], offset: Size, changes: Words) {
-  edit shifted = text[offset..]
-  for k in 0..@count {
-    shifted.store_le64(@starts[k], shifted.load_le64(@starts[k]) ^ changes[k])
-  }
-}
-
 pub inline fn each_byte(byte: u8) -> u64 { 0x0101_0101_0101_0101 * u64(byte) }
-
-// A mask of a word's first bytes. In a lane where `count` isn't from 1 to 8, it means nothing.
-pub inline fn low_bytes(count: u64) -> u64 { u64.max_value() >> Int((0 -% 8 *% count) & 63) }
-
-// Drops a word's first bytes. In a lane where `count` isn't below 8, it means nothing.
-pub inline fn from_byte(word: u64, count: u64) -> u64 { word >> Int((8 *% count) & 63) }
 
 // Whether each byte is below the same byte of `limits`, which is from 1 to 128.
 pub inline fn are_below(bytes: u64, limits: u64) -> Bool {
   ((bytes +% (each_byte(0x80) - limits)) | bytes) & each_byte(0x80) == 0
 }
 
-// `rows` has the index in `offsets` of each row's opening parenthesis.
-pub simd fn Edges.read(
-  edit self,
-  text: [u8],
-  offsets: [Int],
-  rows: [Int; lanes],
-  count: LaneCount,
-  column: Size,
-) {
-  of_column = offsets[column..]
-  if column > 0 {
-    each_lane(count, k => {
-      offset = of_column[rows[k]]
-      (@bytes[k], @offsets[k]) = (text.load_le64(offset - 1), offset)
-    })
-  } else {
-    // The text may begin with a parenthesis, and no value ends at one.
-    each_lane(count, k => {
-      offset = of_column[rows[k]]
-      (@bytes[k], @offsets[k]) = (text.load_le64(offset) <<% 8, offset)
-    })
+pub inline fn Spans.used(self) -> u64 { first_lanes(@count) }
+
+pub inline fn Spans.end(self, lane: Lane) -> Int { Int(@starts[lane]) + @sizes[lane] }
+
+// Returns eight bytes of each span, even if they go past its end.
+pub simd fn Spans.load(self, window: [u8], reach: Reach) -> Words {
+  require is_window(window)
+
+  shifted = window[reach..][..window_size + 8]
+  var words: Words = [0; lanes]
+  for k in 0..lanes { words[k] = shifted.load_le64(@starts[k]) }
+  words
+}
+
+// Flips bits in those bytes. Unlike storing whole words, that can't undo a neighbor's change.
+pub fn Spans.flip(self, edit window: [u8], reach: Reach, changes: Words) {
+  require is_window(window)
+
+  edit shifted = window[reach..][..window_size + 8]
+  for k in 0..@count {
+    shifted.store_le64(@starts[k], shifted.load_le64(@starts[k]) ^ changes[k])
   }
+}
+
+pub fn Rows.new(opening_marks: [Int], window_start: Int) -> Rows {
+  count: LaneCount = opening_marks.size
+  var rows = Rows { count, opening_marks: [opening_marks[count - 1]; lanes], window_start }
+  rows.opening_marks[..count].copy_from(opening_marks)
+  rows
+}
+
+pub simd fn Rows.edges(self, window: [u8], mark_offsets: [Int], column: Size) -> Edges {
+  require is_window(window)
+
+  of_column = mark_offsets[column..]
+  var offsets: Shorts = [0; lanes], firsts: Shorts = [0; lanes], around = [u32(0); lanes]
+  for k in 0..lanes { offsets[k] = u16.wrap(of_column[@opening_marks[k]]) }
+
+  // The window may begin with an opening mark, and no value ends at one.
+  for k in 0..lanes {
+    offsets[k] -%= u16.wrap(@window_start)
+    firsts[k] = offsets[k] -% u16(column > 0)
+  }
+
+  for k in 0..lanes { around[k] = window.load_le32(firsts[k]) }
+  shift = if column > 0 { 16 } else { 8 }
+  var before: Shorts = [0; lanes], after: Shorts = [0; lanes]
+  for k in 0..lanes {
+    (before[k], after[k]) = (u16(around[k] & 0xff), u16.wrap(around[k] >> shift))
+  }
+
+  Edges { offsets, before, after }
 }
 
 // Returns the values between two sets of marks, without the spaces around them.
-pub simd fn Cells.between(text: [u8], before: Edges, after: Edges, count: LaneCount) -> Cells {
-  var spans = Spans { count, starts: [0; lanes], sizes: [0; lanes] }, heads: Words = [0; lanes]
+pub simd fn Rows.between(self, window: [u8], left: Edges, right: Edges) -> Cells {
+  require is_window(window)
+
+  var spans = Spans { count: @count, starts: [0; lanes], sizes: [0; lanes] }
+  var firsts: Shorts = [0; lanes]
+
+  // The scan has refused the control characters that aren't spaces.
   for k in 0..lanes {
-    has_space = begins_with_space(before.bytes[k] >> 16)
-    heads[k] = if has_space { before.bytes[k] >> 24 } else { before.bytes[k] >> 16 }
-    spans.starts[k] = before.offsets[k] + if has_space { 2 } else { 1 }
-    spans.sizes[k] = after.offsets[k] - spans.starts[k]
+    has_space = left.after[k] & 0xff <= ' '
+    firsts[k] = if has_space { left.after[k] >> 8 } else { left.after[k] & 0xff }
+    spans.starts[k] = left.offsets[k] +% if has_space { 2 } else { 1 }
+    spans.sizes[k] = right.offsets[k] -% spans.starts[k]
   }
 
-  with_more_space = masks.bitmask_x64(k => begins_with_space(heads[k]))
-    | masks.bitmask_x64(k => begins_with_space(after.bytes[k]))
+  with_more_space = masks.bitmask_x64(k => min(firsts[k], right.before[k]) <= ' ')
   each_of(with_more_space & spans.used(), k => {
-    (start, end) = trim(text, before.offsets[k] + 1, after.offsets[k])
-    (spans.starts[k], spans.sizes[k], heads[k]) = (start, end - start, text.load_le64(start))
+    (start, end) = trim(window, Int(left.offsets[k]) + 1, right.offsets[k])
+    (spans.starts[k], spans.sizes[k], firsts[k]) = (u16(start), u16(end - start), window[start])
   })
 
-  null = u64("NULL".bytes.load_le32(0))
-  nulls = masks.bitmask_x64(k => (heads[k] & 0xffff_ffff == null) & (spans.sizes[k] == 4))
-  strings = masks.bitmask_x64(k => heads[k] & 0xff == '\'')
-  negatives = masks.bitmask_x64(k => heads[k] & 0xff == '-')
-  Cells { spans, nulls: nulls & spans.used(), strings: strings & spans.used(), negatives }
+  var nulls = masks.bitmask_x64(k => (firsts[k] == 'N') & (spans.sizes[k] == 4)) & spans.used()
+  if nulls != 0 {
+    var words = [u32(0); lanes]
+    for k in 0..lanes { words[k] = window.load_le32(spans.starts[k]) }
+    nulls &= lanes_where(k => words[k] == "NULL".bytes.load_le32(0))
+  }
+
+  strings = masks.bitmask_x64(k => firsts[k] == '\'') & spans.used()
+  Cells { spans, nulls, strings, negatives: masks.bitmask_x64(k => firsts[k] == '-') }
 }
 
-// The scan has refused all other control characters.
-inline fn begins_with_space(bytes: u64) -> Bool { bytes & 0xff <= ' ' }
-
-pub inline fn trim(text: [u8], from: Int, to: Int) -> (Int, Int) {
+pub fn trim(text: [u8], from: Int, to: Int) -> (Int, Int) {
+  hint.no_inline()
   var start = from, end = to
   while start < end and marks.is_space(text[start]) { start += 1 }
   while start < end and marks.is_space(text[end - 1]) { end -= 1 }

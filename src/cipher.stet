@@ -1,6 +1,5 @@
 // A keyed permutation of pairs of numbers in any two ranges, which is what keeps substitutes from
 // colliding. It's a Feistel network with ten rounds, like FF1, with SipHash-1-3 in place of AES.
-import masks
 import sha256
 import siphash
 import ./cells { LaneCount, Words, lanes }
@@ -129,23 +128,11 @@ inline fn scale(hash: u64, radix: u32) -> u64 {
 // SipHash's last word ends with the number of bytes: 8 of tweak, 4 of a half and the round.
 inline fn round_suffix(round: u8) -> u64 { (u64(13) << 56) | (u64(round) << 32) }
 
-// Adds a round's offset for each half below `halves` to a table.
-pub simd fn add_offsets(
-  key: Key,
-  tweak: u64,
-  round: u8,
-  halves: u16,
-  radix: u16,
-  edit table: List<u16>,
-) {
+// Fills a table with a round's offset for each half.
+pub simd fn list_offsets(key: Key, tweak: u64, round: u8, radix: u16, edit table: [u16]) {
   state = SipState.new(key).absorb(tweak)
-  var offsets = [u16(0); lanes]
-  for start in 0..Int(halves) by lanes {
-    for k in 0..lanes {
-      offsets[k] = u16(scale(state.absorb(round_suffix(round) | u64(start + k)).finish(), radix))
-    }
-
-    table.extend(offsets.first_items(halves - start))
+  for half, edit offset in table {
+    offset = u16(scale(state.absorb(round_suffix(round) | u64(half)).finish(), radix))
   }
 }
 
@@ -169,7 +156,7 @@ pub inline fn LaneDraws.new(key: Key, seeds: Words) -> LaneDraws {
 
 // A lane whose radix is 1 gets 0, and its later numbers are unaffected.
 pub simd fn LaneDraws.below(edit self, radixes: [u8; lanes]) -> [u8; lanes] {
-  spent = masks.bitmask_x64(k => @used[k] > u32.max_value())
+  spent = cells.lanes_where(k => @used[k] > u32.max_value())
   if spent & @stale != 0 {
     keyed = SipState.new(@key)
     for k in 0..lanes {

@@ -1,5 +1,5 @@
 // Helps to test the code that works on a column's cells.
-import ./cells { Cells, Edges, lanes }
+import ./cells { Cells, Rows, lanes }
 import ./cipher { Key }
 import ./identifiers
 
@@ -11,17 +11,16 @@ pub const salt: u64 = 5
 pub fn rewritten(values: [Text], rewrite: fn(edit [u8], Cells) -> u64) -> List<Text?> {
   var results = List<Text?>()
   for group in values.chunks(lanes) {
-    var text = concat(["(", group.join(","), ")", " ".repeat(cells.padding)])
-    var offsets: List<Int> = [0], rows = [0; lanes], edges = [Edges {}; 2]
-    for k, value in group {
-      offsets.push(offsets[k] + value.size + 1)
-      rows[k] = k
-    }
+    var text = concat(["(", group.join(","), ")"]), offsets: List<Int> = [0]
+    for k, value in group { offsets.push(offsets[k] + value.size + 1) }
+    size = text.size
+    text.grow_to(cells.window_size + cells.padding, ' ')
 
-    for side in 0..2 { edges[side].read(text, offsets, rows, group.size, side) }
-    done = rewrite(edit text, Cells.between(text, edges[0], edges[1], group.size))
+    rows = Rows.new(List.filled_by(group.size, k => k), 0)
+    found = rows.between(text, rows.edges(text, offsets, 0), rows.edges(text, offsets, 1))
+    done = rewrite(edit text, found)
     after = List.filled_by(group.size, k => text[offsets[k] + 1..offsets[k + 1]].utf8_lossy())
-    expect text.trim_end() == "({after.join(",")})".bytes
+    expect text[..size + cells.padding].trim_end() == "({after.join(",")})".bytes
     for k, value in after {
       expect cells.has(done, k) or value == group[k]
       results.push(if cells.has(done, k) { value } else { none })

@@ -14,8 +14,8 @@ fn check(values: [Text]) {
   expected = values.map(value => plain_alias(value))
   for _ in 0..2 {
     results = columns.rewritten(values, (edit text, found) => {
-      taken = known.write(edit text, found.spans, found.spans.used(), edit scratch)
-      known.finish(edit text, edit scratch)
+      taken = known.write(edit text, 0, found.spans, found.spans.used())
+      known.catch_up(edit text, edit scratch, 1)
       taken
     })
 

@@ -142,7 +142,7 @@ pub simd fn digest(key: Key, salt: u64, values: Sheet, starts: Row) -> Words {
       }
     }
 
-    chain(key, full, full_radix, masks.bitmask_x64(k => full_radix[k] != 0), edit hashes)
+    chain(key, full, full_radix, cells.lanes_where(k => full_radix[k] != 0), edit hashes)
   }
 
   chain(key, word, word_radix, masks.bitmask_x64(k => starts[k] < u8(values.width)), edit hashes)

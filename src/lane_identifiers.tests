@@ -4,9 +4,9 @@ import ./columns { salt, test_key }
 fn check(values: [Text]) {
   var on_sheet = Sheet.new()
   results = columns.rewritten(values, (edit text, found) => {
-    on_sheet.read(text, found.spans, found.spans.used())
+    on_sheet.read(found.spans.sizes, found.spans.used(), reach => found.spans.load(text, reach))
     substitute(test_key, salt, found.spans.count, edit on_sheet)
-    on_sheet.write(edit text, found.spans)
+    on_sheet.write((reach, changes) => found.spans.flip(edit text, reach, changes))
     on_sheet.held
   })
 

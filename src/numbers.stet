@@ -1,7 +1,6 @@
 // Checks and substitutes numbers of up to eight digits, one in each lane. A number's digits are the
 // bytes of a word, with the first in the lowest byte.
-import masks
-import ./cells { Cells, Spans, Words, lanes, low_bytes }
+import ./cells { Cells, Spans, Words, lanes }
 import ./round_tables { Halves, RoundTables, max_digits }
 
 // `valid` has the lanes that hold a short, well-formed number, and the others have no digits.
@@ -9,36 +8,36 @@ import ./round_tables { Halves, RoundTables, max_digits }
 pub type Numbers { pub readonly valid: u64, spans: Spans, digits: Words, point: Words, places: Int }
 
 // An INT has no places.
-pub simd fn Numbers.read(text: [u8], values: Cells, places: Int) -> Numbers {
+pub simd fn Numbers.read(window: [u8], values: Cells, places: Int) -> Numbers {
   require 0 <= places < max_digits
 
   var spans = values.spans
   for k in 0..lanes {
-    sign = Int(cells.has(values.negatives, k))
-    spans.starts[k] += sign
-    spans.sizes[k] -= sign
+    sign = u16(cells.has(values.negatives, k))
+    spans.starts[k] +%= sign
+    spans.sizes[k] -%= sign
   }
 
-  first_bytes = spans.load(text, 0)
-  later_bytes = if places > 0 { spans.load(text, 1) } else { first_bytes }
+  first_bytes = spans.load(window, 0)
+  later_bytes = if places > 0 { spans.load(window, 1) } else { first_bytes }
   var digits: Words = [0; lanes], point: Words = [0; lanes]
   for k in 0..lanes {
-    count = u64.wrap(spans.sizes[k]) -% u64(places > 0)
+    count = u64(spans.sizes[k]) -% u64(places > 0)
     whole = count -% u64(places)
     joined = (first_bytes[k] & low_bytes(whole)) | (later_bytes[k] & ~low_bytes(whole))
     found = (joined ^ cells.each_byte('0')) & low_bytes(count)
     is_valid = (count <= max_digits)
       & (count > u64(places))
       & cells.are_below(found, cells.each_byte(10))
-      & ((places == 0) | (cells.from_byte(first_bytes[k], whole) & 0xff == '.'))
+      & ((places == 0) | (from_byte(first_bytes[k], whole) & 0xff == '.'))
       & ((found & 0xff != 0) | (whole == 1))
-      & ((found != 0) | (not cells.has(values.negatives, k)))
     digits[k] = if is_valid { found } else { 0 }
     point[k] = if is_valid { whole } else { 0 }
   }
 
+  negative_zeros = values.negatives & cells.lanes_where(k => digits[k] == 0)
   Numbers {
-    valid: masks.bitmask_x64(k => point[k] != 0) & spans.used(),
+    valid: cells.lanes_where(k => point[k] != 0) & ~negative_zeros & spans.used(),
     spans,
     digits,
     point,
@@ -47,12 +46,12 @@ pub simd fn Numbers.read(text: [u8], values: Cells, places: Int) -> Numbers {
 }
 
 // Writes the substitutes that `identifiers` would.
-pub simd fn Numbers.substitute(self, edit tables: RoundTables, edit text: [u8]) {
+pub simd fn Numbers.substitute(self, edit tables: RoundTables, edit window: [u8]) {
   var zeros: Words = [0; lanes], counts: Words = [0; lanes], halves: Words = [0; lanes]
   for k in 0..lanes {
     zeros[k] = u64(@digits[k].trailing_zeros()) / 8
     counts[k] = if @digits[k] == 0 { 0 } else { @point[k] +% u64.wrap(@places) -% zeros[k] }
-    halves[k] = if @digits[k] == 0 { 0 } else { to_halves(cells.from_byte(@digits[k], zeros[k])) }
+    halves[k] = if @digits[k] == 0 { 0 } else { to_halves(from_byte(@digits[k], zeros[k])) }
   }
 
   var digit_counts: Halves = [0; lanes], left: Halves = [0; lanes], right: Halves = [0; lanes]
@@ -91,8 +90,10 @@ pub simd fn Numbers.substitute(self, edit tables: RoundTables, edit text: [u8]) 
     ninth_changes[k] = fraction >> 56
   }
 
-  @spans.flip(edit text, 0, changes)
-  if masks.bitmask_x64(k => ninth_changes[k] != 0) != 0 { @spans.flip(edit text, 8, ninth_changes) }
+  @spans.flip(edit window, 0, changes)
+  if cells.lanes_where(k => ninth_changes[k] != 0) != 0 {
+    @spans.flip(edit window, 8, ninth_changes)
+  }
 }
 
 // Returns the left half in the low 16 bits, and the right half above it. The first digit isn't 0.
@@ -107,3 +108,9 @@ inline fn alternate_digits(digits: u64) -> u64 {
   pairs = (digits & 0xf_0000_000f) + 10 * tens
   (pairs & 0xff) + 100 * (pairs >> 32)
 }
+
+// A mask of a word's first bytes. In a lane where `count` isn't from 1 to 8, it means nothing.
+inline fn low_bytes(count: u64) -> u64 { u64.max_value() >> Int((0 -% 8 *% count) & 63) }
+
+// Drops a word's first bytes. In a lane where `count` isn't below 8, it means nothing.
+inline fn from_byte(word: u64, count: u64) -> u64 { word >> Int((8 *% count) & 63) }

@@ -4,7 +4,7 @@
 import ./aliases
 import ./blanks
 import ./calendar { Calendar, Days }
-import ./cells { Cells, Edges, LaneCount, Spans, lanes }
+import ./cells { Cells, Rows, Spans, lanes, padding, window_size }
 import ./cipher { Key, Pair }
 import ./dates
 import ./dictionary { Dictionary }
@@ -77,7 +77,8 @@ pub fn Rewriter.new(key: Key) -> Rewriter { Rewriter { key, pending: Pending { k
 // Leaves the output in the batch's text.
 pub fn Rewriter.rewrite(edit self, edit batch: Batch) {
   if batch.scan.invalid_utf8 is some(at) and at < batch.text.size { fail first_bad_value(batch) }
-  batch.text.grow_by(cells.padding, ' ')
+  size = batch.text.size
+  batch.text.grow_to(max(size, window_size) + padding, ' ')
 
   // A table's rows share the lanes even if other tables' statements come between them.
   by_table = batch.runs.sorted_indexes((a, b) => a.table_number < b.table_number)
@@ -86,7 +87,8 @@ pub fn Rewriter.rewrite(edit self, edit batch: Batch) {
   }
 
   @pending.substitute_all(edit batch.text)
-  if edit @dictionary is some(words) { words.finish(edit batch.text, edit @sheet.value) }
+  if edit @dictionary is some(words) { words.catch_up(edit batch.text, edit @sheet.value, 1) }
+  batch.text.truncate(size + padding)
   blanks.apply(edit batch)
   @round_tables.end_batch()
   @calendars.end_batch()
@@ -95,84 +97,103 @@ pub fn Rewriter.rewrite(edit self, edit batch: Batch) {
 fn Rewriter.rewrite_table(edit self, edit batch: Batch, runs: [Int]) {
   plan = batch.runs[runs[0]].plan
   salts = plan.rules.map(rule => salt_of(@key, rule.action))
-  var rows = [0; lanes], count = 0
-  for index in runs {
-    run = batch.runs[index]
-    for mark in run.first_mark..run.opening_mark(run.row_count) by plan.rules.size + 2 {
-      if count == lanes {
-        @rewrite_rows(edit batch.text, batch.scan.marks, plan.rules, salts, rows, count)
-        count = 0
+  var opening_marks = List<Int>()
+  for index in runs { batch.runs[index].add_opening_marks(edit opening_marks) }
+
+  marks = batch.scan.marks[..]
+  var rest = opening_marks[..]
+  while rest.first() is some(first) {
+    start = min(marks[first], batch.text.size - padding - window_size)
+    in_window = rest.first_items(lanes)
+      .partition_point(mark => marks[mark + plan.rules.size] < start + window_size)
+    count = max(in_window, 1)
+    if count >= min_lanes {
+      @rewrite_columns(edit batch.text, marks, plan.rules, salts, Rows.new(rest[..count], start))
+    } else {
+      for mark in rest[..count] {
+        @rewrite_row(edit batch.text, marks[mark..], plan.rules, salts)
       }
-
-      rows[count] = mark
-      count += 1
     }
-  }
 
-  @rewrite_rows(edit batch.text, batch.scan.marks, plan.rules, salts, rows, count)
+    rest = rest[count..]
+  }
 }
 
-fn Rewriter.rewrite_rows(
+fn Rewriter.rewrite_row(edit self, edit text: [u8], marks: [Int], rules: [Rule], salts: [u64]) {
+  for column, rule in rules {
+    (start, end) = cells.trim(text, marks[column] + 1, marks[column + 1])
+    @rewrite_value(edit text, rule, salts[column], start, end)
+  }
+}
+
+fn Rewriter.rewrite_columns(
   edit self,
   edit text: [u8],
   marks: [Int],
   rules: [Rule],
   salts: [u64],
-  rows: [Int; lanes],
-  count: LaneCount,
+  rows: Rows,
 ) {
-  var edges = [Edges {}; 2]
-  edges[0].read(text, marks, rows, count, 0)
+  (from, to) = (rows.window_start, rows.window_start + window_size + padding)
+  var left = rows.edges(text[from..to], marks, 0)
   for column, rule in rules {
-    edges[(column + 1) % 2].read(text, marks, rows, count, column + 1)
-    values = Cells.between(text, edges[column % 2], edges[(column + 1) % 2], count)
-    @rewrite_column(edit text, rule, salts[column], values)
+    right = rows.edges(text[from..to], marks, column + 1)
+    values = rows.between(text[from..to], left, right)
+    left = right
+
+    rest = @rewrite_cells(edit text[from..to], from, rule, salts[column], values)
+    cells.each_of(rest, k => {
+      (start, end) = (from + values.spans.starts[k], from + values.spans.end(k))
+      @rewrite_value(edit text, rule, salts[column], start, end)
+    })
   }
+
+  if edit @dictionary is some(words) { words.catch_up(edit text, edit @sheet.value, lanes) }
 }
 
-fn Rewriter.rewrite_column(edit self, edit text: [u8], rule: Rule, salt: u64, values: Cells) {
+// Returns the lanes that have to be taken one at a time.
+fn Rewriter.rewrite_cells(
+  edit self,
+  edit window: [u8],
+  window_start: Int,
+  rule: Rule,
+  salt: u64,
+  values: Cells,
+) -> u64 {
   if values.nulls != 0 and not rule.column.is_nullable { fail SomeBadValue {} }
   present = values.spans.used() & ~values.nulls
   done = match rule.column.kind {
-    :int => @rewrite_numbers(edit text, rule.action, salt, values, 0)
-    :decimal(places) => @rewrite_numbers(edit text, rule.action, salt, values, places)
-    :date => @rewrite_dates(edit text, rule.action, salt, values.spans)
+    :int => @rewrite_numbers(edit window, rule.action, salt, values, 0)
+    :decimal(places) => @rewrite_numbers(edit window, rule.action, salt, values, places)
+    :date => return present & ~@rewrite_dates(edit window, rule.action, salt, values.spans)
     :text if values.strings != present => fail SomeBadValue {}
     :text => match rule.action {
       :keep | :blank => present
-      :alias => @write_aliases(edit text, values.spans, present)
+      :alias => @words().write(edit window, window_start, values.spans, present)
       :substitute(_) => 0
     }
   }
 
-  var rest = present & ~done
-  if rule.action is :substitute(_)
-      and rule.column.kind is not :date
-      and rest.count_ones() >= min_lanes {
-    rest &= ~@substitute_identifiers(edit text, rule.column, salt, values.spans, rest)
-  }
-
-  cells.each_of(rest, k => {
-    @rewrite_value(edit text, rule, salt, values.spans.starts[k], values.spans.end(k))
-  })
+  rest = present & ~done
+  if rule.action is not :substitute(_) or rest.count_ones() < min_lanes { return rest }
+  rest & ~@substitute_identifiers(edit window, rule.column, salt, values.spans, rest)
 }
 
 // Each function for a kind of value returns the lanes that it has dealt with.
 fn Rewriter.rewrite_numbers(
   edit self,
-  edit text: [u8],
+  edit window: [u8],
   action: Action,
   salt: u64,
   values: Cells,
   places: Int,
 ) -> u64 {
   if places >= round_tables.max_digits { return 0 }
-  short = Numbers.read(text, values, places)
+  short = Numbers.read(window, values, places)
   if action is :substitute(_) and short.valid != 0 {
-    if values.spans.count < min_lanes { return 0 }
     key = @key
     edit tables = @round_tables.table_for(salt, () => RoundTables.new(key, salt)) else return 0
-    short.substitute(edit tables, edit text)
+    short.substitute(edit tables, edit window)
   }
 
   short.valid
@@ -180,17 +201,16 @@ fn Rewriter.rewrite_numbers(
 
 fn Rewriter.rewrite_dates(
   edit self,
-  edit text: [u8],
+  edit window: [u8],
   action: Action,
   salt: u64,
   spans: Spans,
 ) -> u64 {
-  days = Days.read(text, spans)
+  days = Days.read(window, spans)
   if action is :substitute(_) and days.valid != 0 {
-    if spans.count < min_lanes { return 0 }
     key = @key
     edit known = @calendars.table_for(salt, () => Calendar.new(key, salt)) else return 0
-    known.substitute(days, spans, edit text)
+    known.substitute(days, spans, edit window)
   }
 
   days.valid
@@ -198,7 +218,7 @@ fn Rewriter.rewrite_dates(
 
 fn Rewriter.substitute_identifiers(
   edit self,
-  edit text: [u8],
+  edit window: [u8],
   column: Column,
   salt: u64,
   spans: Spans,
@@ -206,28 +226,28 @@ fn Rewriter.substitute_identifiers(
 ) -> u64 {
   if column.kind is not :text {
     cells.each_of(wanted, k => {
-      if not column.accepts(text[spans.starts[k]..spans.end(k)]) { fail SomeBadValue {} }
+      if not column.accepts(window[spans.starts[k]..spans.end(k)]) { fail SomeBadValue {} }
     })
   }
 
   edit values = @sheet.value
-  values.read(text, spans, wanted)
+  values.read(spans.sizes, wanted, reach => spans.load(window, reach))
   if values.held == 0 { return 0 }
   lane_identifiers.substitute(@key, salt, spans.count, edit values)
-  values.write(edit text, spans)
+  values.write((reach, changes) => spans.flip(edit window, reach, changes))
   values.held
 }
 
-fn Rewriter.write_aliases(edit self, edit text: [u8], spans: Spans, wanted: u64) -> u64 {
-  if spans.count < min_lanes { return 0 }
+// A short dump never needs one.
+fn Rewriter.words(edit self) -> edit Dictionary {
   if @dictionary is none { @dictionary = Dictionary.new(@key) }
-  edit words = @dictionary else panic("it has just been made")
-  words.write(edit text, spans, wanted, edit @sheet.value)
+  @dictionary else panic("it has just been made")
 }
 
 // The plain way, for any value.
 fn Rewriter.rewrite_value(edit self, edit text: [u8], rule: Rule, salt: u64, start: Int, end: Int) {
   if not rule.column.accepts(text[start..end]) { fail SomeBadValue {} }
+  if schema.is_null(text[start..end]) { return }
   match rule.action {
     :keep | :blank => {}
     :alias => aliases.write(@key, edit text[start..end])

@@ -220,3 +220,24 @@ test "long columns match the plain parser's, whole or damaged" (seed: u64) {
   sample.dump[sample.dump.size - 1 - rng.below(sample.dump.size / 2)] = damage[rng.below(12)]
   expect sample.disguise(sample.dump.size + 1) == sample.plain_disguise()
 }
+
+test "rows that end on either side of a window's edge match the plain parser's" {
+  actions = Map<Text, Text>.of_pairs([("t.a", "keep"), ("t.b", "alias"), ("t.c", "substitute x")])
+  rows = "('', 'Ann Lee', 48151623),".repeat(9)
+  filler = "x".repeat(window_size - rows.size - "('', 'Bo', 42)".size + each(0, 1))
+  heading = "TABLE t (a TEXT, b TEXT, c INT); ROWS t "
+  dump = concat([heading, rows, "('{filler}', 'Bo', 42),", rows, "('', '', 0); END;"])
+  sample = Sample { dump, actions }
+  expect sample.disguise(dump.size + 1) == sample.plain_disguise()
+}
+
+test "two tables whose rows take turns match the plain parser's" {
+  var sample = Sample { dump: copy "TABLE t (a INT, b TEXT); TABLE u (a INT NULL);".bytes }
+  sample.actions = Map.of_pairs([("t.a", "substitute x"), ("t.b", "blank"), ("u.a", "blank")])
+  for n in 0..70 {
+    sample.dump.extend("ROWS t ({n}, '{"x".repeat(n / 3)}'); ROWS u ({n});")
+  }
+
+  sample.dump.extend("END;")
+  expect sample.disguise(sample.dump.size + 1) == sample.plain_disguise()
+}

@@ -9,6 +9,10 @@ import ./identifiers
 
 pub const max_digits = 8
 
+// A table has two rounds' offsets, for all counts of digits.
+const tables = cipher.rounds / 2
+const table_size = 1 << 15
+
 // By the count of digits. The first digit isn't 0, and is in the left half.
 const left_radixes: [u16; 16] = [1, 9, 9, 90, 90, 900, 900, 9000, 9000, 0, 0, 0, 0, 0, 0, 0]
 const right_radixes: [u16; 16] = [1, 1, 10, 10, 100, 100, 1000, 1000, 10_000, 0, 0, 0, 0, 0, 0, 0]
@@ -25,20 +29,24 @@ pub type RoundTables {
   key: Key,
   salt: u64,
   filled: Int = 0,
-  tables: [List<u16>; cipher.rounds / 2],
+  offsets: List<u16> = List.filled(tables * table_size, 0),
 }
 
-pub fn RoundTables.new(key: Key, salt: u64) -> RoundTables {
-  RoundTables { key, salt, tables: arrays.filled_by(_ => []) }
-}
+pub fn RoundTables.new(key: Key, salt: u64) -> RoundTables { RoundTables { key, salt } }
 
 fn RoundTables.fill_next(edit self) {
   (left_radix, right_radix) = (left_radixes[@filled], right_radixes[@filled])
   tweak = identifiers.tweak_for(@salt, left_radix, right_radix)
-  for index, edit table in @tables {
-    table.reserve_exact(left_radix + right_radix)
-    cipher.add_offsets(@key, tweak, u8(2 * index), right_radix, left_radix, edit table)
-    cipher.add_offsets(@key, tweak, u8(2 * index + 1), left_radix, right_radix, edit table)
+  for index in 0..tables {
+    edit part = @offsets[index * table_size + starts[@filled]..]
+    cipher.list_offsets(@key, tweak, u8(2 * index), left_radix, edit part[..right_radix])
+    cipher.list_offsets(
+      @key,
+      tweak,
+      u8(2 * index + 1),
+      right_radix,
+      edit part[right_radix..][..left_radix],
+    )
   }
 
   @filled += 1
@@ -57,19 +65,21 @@ pub simd fn RoundTables.permute(edit self, digits: Halves, edit left: Halves, ed
 
   while @filled <= longest { @fill_next() }
   var indexes: Halves = [0; lanes]
-  for table in @tables[..] {
-    for k in 0..lanes { indexes[k] = start[k] + right[k] }
+  for index in 0..tables {
+    table = @offsets[index * table_size..][..table_size]
+    for k in 0..lanes { indexes[k] = start[k] +% right[k] }
     add_offsets(table, indexes, left_radix, edit left)
-    for k in 0..lanes { indexes[k] = start[k] + right_radix[k] + left[k] }
+    for k in 0..lanes { indexes[k] = start[k] +% right_radix[k] +% left[k] }
     add_offsets(table, indexes, right_radix, edit right)
   }
 }
 
 inline fn add_offsets(table: [u16], indexes: Halves, radix: Halves, edit half: Halves) {
   var offsets: Halves = [0; lanes]
-  for k in 0..lanes { offsets[k] = table[indexes[k]] }
+  for k in 0..lanes { offsets[k] = table[indexes[k] % table_size] }
+
+  // If the sum is below the radix, subtracting that wraps around to a larger number.
   for k in 0..lanes {
-    sum = half[k] + offsets[k]
-    half[k] = if sum >= radix[k] { sum - radix[k] } else { sum }
+    half[k] = min(half[k] +% offsets[k], half[k] +% offsets[k] -% radix[k])
   }
 }

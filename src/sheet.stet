@@ -1,7 +1,7 @@
 // Up to 64 short ASCII values, turned on their side: row p has byte p of each. So code that walks
 // through one value's symbols can walk through all of theirs at once.
 import masks
-import ./cells { Spans, Words, lanes }
+import ./cells { Reach, Shorts, Words, lanes }
 
 const max_width = 64
 
@@ -19,37 +19,54 @@ pub fn Sheet.new() -> Sheet {
   Sheet { held: 0, width: 0, rows: [empty; max_width] }
 }
 
-// Takes the values in the `wanted` lanes, apart from any that are too long or aren't ASCII.
-pub simd fn Sheet.read(edit self, text: [u8], spans: Spans, wanted: u64) {
-  short = masks.bitmask_x64(k => spans.sizes[k] <= max_width) & wanted
-  var sizes: Row = [0; lanes], width: u8 = 0
-  for k in 0..lanes { sizes[k] = u8.wrap(spans.sizes[k]) }
+// Takes the values in the `wanted` lanes, apart from any that are too long or aren't ASCII. `load`
+// returns eight bytes of each value.
+pub inline fn Sheet.read(edit self, sizes: Shorts, wanted: u64, load: fn(Reach) -> Words) {
+  short_sizes = @measure(sizes, wanted)
+  for start in 0..@width by 8 { turn(load(start), edit @rows[start..start + 8]) }
+  @classify(short_sizes)
+}
+
+// Passes `flip` the bits that the new digits have changed in each eight bytes.
+pub inline fn Sheet.write(self, flip: fn(Reach, Words)) {
+  for start in 0..@width by 8 { flip(start, @changes(start)) }
+}
+
+simd fn Sheet.measure(edit self, sizes: Shorts, wanted: u64) -> Row {
+  @held = masks.bitmask_x64(k => sizes[k] <= max_width) & wanted
+  var short_sizes: Row = [0; lanes], width: u8 = 0
+  for k in 0..lanes { short_sizes[k] = u8.wrap(sizes[k]) }
   for k in 0..lanes {
-    sizes[k] = if cells.has(short, k) { sizes[k] } else { 0 }
-    width = max(width, sizes[k])
+    short_sizes[k] = if cells.has(@held, k) { short_sizes[k] } else { 0 }
+    width = max(width, short_sizes[k])
   }
 
   @width = width
-  for start in 0..@width by 8 {
-    words = spans.load(text, start)
-    var halves = [[u32(0); lanes]; 2], quarters = [[u16(0); lanes]; 4]
-    for n in 0..2 {
-      for k in 0..lanes { halves[n][k] = u32.wrap(words[k] >> (32 * n)) }
-    }
+  short_sizes
+}
 
-    for n in 0..4 {
-      for k in 0..lanes {
-        quarters[n][k] = u16.wrap(halves[n / 2][k] >> (16 * (n % 2)))
-      }
-    }
+simd fn turn(words: Words, edit rows: [Symbols]) {
+  require rows.size == 8
 
-    for n in 0..8 {
-      for k in 0..lanes {
-        @rows[start + n].bytes[k] = u8.wrap(quarters[n / 2][k] >> (8 * (n % 2)))
-      }
+  var halves = [[u32(0); lanes]; 2], quarters = [[u16(0); lanes]; 4]
+  for n in 0..2 {
+    for k in 0..lanes { halves[n][k] = u32.wrap(words[k] >> (32 * n)) }
+  }
+
+  for n in 0..4 {
+    for k in 0..lanes {
+      quarters[n][k] = u16.wrap(halves[n / 2][k] >> (16 * (n % 2)))
     }
   }
 
+  for n in 0..8 {
+    for k in 0..lanes {
+      rows[n].bytes[k] = u8.wrap(quarters[n / 2][k] >> (8 * (n % 2)))
+    }
+  }
+}
+
+simd fn Sheet.classify(edit self, sizes: Row) {
   var escaped: u64 = 0, beyond_ascii: u64 = 0
   for at in 0..@width {
     edit row = @rows[at]
@@ -65,36 +82,34 @@ pub simd fn Sheet.read(edit self, text: [u8], spans: Spans, wanted: u64) {
     }
   }
 
-  @held = short & ~beyond_ascii
+  @held &= ~beyond_ascii
 }
 
-// Puts the values back, with their new digits.
-pub simd fn Sheet.write(self, edit text: [u8], spans: Spans) {
-  for start in 0..@width by 8 {
-    var bytes = [[u8(0); lanes]; 8], quarters = [[u16(0); lanes]; 4], halves = [[u32(0); lanes]; 2]
-    for n in 0..8 {
-      row = @rows[start + n]
-      changed = if start + n < @width { @held } else { 0 }
-      for k in 0..lanes {
-        change = row.bytes[k] ^ (row.first[k] +% row.digit[k])
-        bytes[n][k] = if cells.has(changed, k) { change } else { 0 }
-      }
-    }
+simd fn Sheet.changes(self, start: Int) -> Words {
+  require 0 <= start <= max_width - 8
 
-    for n in 0..4 {
-      for k in 0..lanes {
-        quarters[n][k] = u16(bytes[2 * n][k]) | (u16(bytes[2 * n + 1][k]) << 8)
-      }
+  var bytes = [[u8(0); lanes]; 8], quarters = [[u16(0); lanes]; 4], halves = [[u32(0); lanes]; 2]
+  for n in 0..8 {
+    changed = if start + n < @width { @held } else { 0 }
+    for k in 0..lanes {
+      change = @rows[start + n].bytes[k] ^ (@rows[start + n].first[k] +% @rows[start + n].digit[k])
+      bytes[n][k] = if cells.has(changed, k) { change } else { 0 }
     }
-
-    for n in 0..2 {
-      for k in 0..lanes {
-        halves[n][k] = u32(quarters[2 * n][k]) | (u32(quarters[2 * n + 1][k]) << 16)
-      }
-    }
-
-    var changes: Words = [0; lanes]
-    for k in 0..lanes { changes[k] = u64(halves[0][k]) | (u64(halves[1][k]) << 32) }
-    spans.flip(edit text, start, changes)
   }
+
+  for n in 0..4 {
+    for k in 0..lanes {
+      quarters[n][k] = u16(bytes[2 * n][k]) | (u16(bytes[2 * n + 1][k]) << 8)
+    }
+  }
+
+  for n in 0..2 {
+    for k in 0..lanes {
+      halves[n][k] = u32(quarters[2 * n][k]) | (u32(quarters[2 * n + 1][k]) << 16)
+    }
+  }
+
+  var words: Words = [0; lanes]
+  for k in 0..lanes { words[k] = u64(halves[0][k]) | (u64(halves[1][k]) << 32) }
+  words
 }

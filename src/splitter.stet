@@ -19,6 +19,13 @@ pub data Run {
 
 pub inline fn Run.opening_mark(self, row: Int) -> Int { @first_mark + row * (@plan.rules.size + 2) }
 
+pub simd fn Run.add_opening_marks(self, edit opening_marks: List<Int>) {
+  opening_marks.reserve(@row_count)
+  for mark in @first_mark..@opening_mark(@row_count) by @plan.rules.size + 2 {
+    opening_marks.push(mark)
+  }
+}
+
 // The scan may go on past the end of the text.
 pub data Batch { text: List<u8>, scan: Scan, runs: List<Run>, first_line: Int }
 
