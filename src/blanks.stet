@@ -1,7 +1,8 @@
 // Blanks values in place. This is the only action that changes a value's size, so it comes last.
+import hint
 import ./cells
 import ./schema { Column }
-import ./splitter { Batch }
+import ./splitter { Batch, Run }
 
 // The most that a value can grow, which is from 0 to NULL.
 const max_growth = 3
@@ -21,59 +22,82 @@ fn blank_text(column: Column) -> Text {
   }
 }
 
-// The batch's values have to be valid, and its text padded. The padding is removed.
-pub simd fn apply(edit batch: Batch) {
-  edit text = batch.text
-  var blanks = List<Blank>()
+// The text is finished up to `written`. From `unread` on it's as it was, but `shift` bytes later.
+type Progress { written: Size = 0, unread: Size = 0, shift: Size = 0 }
 
-  // The text is finished up to `written`. From `unread` on it's as it was, but `shift` bytes later.
-  var written = 0, unread = 0, shift = 0
+// The batch's values have to be valid, and its text padded. The padding is removed.
+pub fn apply(edit batch: Batch) {
+  var blanks = List<Blank>(), progress = Progress {}
   for run in batch.runs {
-    rules = run.plan.rules[..]
     blanks.clear()
-    for column, rule in rules {
+    for column, rule in run.plan.rules {
       if rule.action is not :blank { continue }
-      bytes = blank_text(rule.column).into_bytes()
-      blanks.push(Blank { column, as_word: bytes.first_items(8).load_le64_padded(), text: bytes })
+      text = blank_text(rule.column).into_bytes()
+      blanks.push(Blank { column, as_word: text.first_items(8).load_le64_padded(), text })
     }
 
-    for row in 0..run.row_count {
-      for blank in blanks {
-        mark = run.opening_mark(row) + blank.column
-        (start, end) =
-          cells.trim(text, batch.scan.marks[mark] + shift + 1, batch.scan.marks[mark + 1] + shift)
-        blank_at = written + (start - unread)
-        if unread - written >= overshoot and blank.text.size <= 8 {
-          move_quickly(edit text, unread, written, start - unread)
-          text.store_le64(blank_at, blank.as_word)
-          unread = end
-        } else {
-          text.copy_items(unread, written, start - unread)
-          unread = end
-          if blank_at + blank.text.size > end {
-            // That's enough for every blank in the batch.
-            room = max_growth * batch.scan.marks.size
-            text.replace_range(end, end, List.filled(room, u8(0)))
-            unread += room
-            shift += room
-          }
+    if blanks.is_empty() { continue }
+    progress = blank_rows(edit batch.text, batch.scan.marks, run, blanks, progress)
+  }
 
-          text[blank_at..blank_at + blank.text.size].copy_from(blank.text)
-        }
+  batch.text.truncate(batch.text.size - cells.padding)
+  if progress.written < progress.unread {
+    batch.text.remove_range(progress.written, progress.unread)
+  }
+}
 
-        written = blank_at + blank.text.size
+simd fn blank_rows(
+  edit text: List<u8>,
+  marks: [Int],
+  run: Run,
+  blanks: [Blank],
+  so_far: Progress,
+) -> Progress {
+  var progress = so_far
+  for opening_mark in run.first_mark..run.opening_mark(run.row_count) by run.plan.rules.size + 2 {
+    for blank in blanks {
+      mark = opening_mark + blank.column
+      (start, end) =
+        cells.trim(text, marks[mark] + progress.shift + 1, marks[mark + 1] + progress.shift)
+      if progress.unread - progress.written >= overshoot and blank.text.size <= 8 {
+        kept: Size = start - progress.unread
+        move_quickly(edit text, progress.unread, progress.written, kept)
+        text.store_le64(progress.written + kept, blank.as_word)
+        (progress.written, progress.unread) = (progress.written + kept + blank.text.size, end)
+      } else {
+        progress = blank_exactly(edit text, start, end, blank.text, progress, marks.size)
       }
     }
   }
 
-  text.truncate(text.size - cells.padding)
-  if written < unread { text.remove_range(written, unread) }
+  progress
 }
 
 inline fn move_quickly(edit text: [u8], from: Size, to: Size, size: Size) {
-  for done in 0..size by overshoot {
+  if size > overshoot {
+    text.copy_items(from, to, size)
+  } else {
     var block = [u8(0); overshoot]
-    block.copy_from(text[from + done..from + done + overshoot])
-    text[to + done..to + done + overshoot].copy_from(block)
+    block.copy_from(text[from..from + overshoot])
+    text[to..to + overshoot].copy_from(block)
   }
+}
+
+fn blank_exactly(
+  edit text: List<u8>,
+  start: Int,
+  end: Int,
+  blank: [u8],
+  progress: Progress,
+  max_blanks: Int,
+) -> Progress {
+  hint.no_inline()
+  text.copy_items(progress.unread, progress.written, start - progress.unread)
+  written = progress.written + (start - progress.unread) + blank.size
+
+  // If this blank doesn't fit, make room for all of them, so that the rest only has to move once.
+  room = if written > end { max_growth * max_blanks } else { 0 }
+  if room > 0 { text.replace_range(end, end, List.filled(room, u8(0))) }
+  text[written - blank.size..written].copy_from(blank)
+  Progress { written, unread: end + room, shift: progress.shift + room }
 }

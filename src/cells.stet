@@ -23,12 +23,19 @@ pub type Words = [u64; lanes]
 // How far into a value a word begins.
 pub type Reach = Int where 0 <= it <= padding - 8
 
-// The index of each row's opening mark, and where their window begins in the text. The lanes from
-// `count` on are unused, and repeat the last row.
-pub type Rows { count: LaneCount, opening_marks: [Int; lanes], pub readonly window_start: Int }
+// Where some rows' window begins in the text, the offsets in it of its marks, and the index among
+// those of each row's opening mark. The lanes from `count` on are unused, and repeat the first row.
+pub type Rows {
+  count: LaneCount = 1,
+  pub readonly window_start: Int = 0,
+  marks: List<u16> = new_table(),
+  opening_marks: Shorts = [0; lanes],
+  next_column: Size = 0,
+  next_edges: Edges = Edges {},
+}
 
 // The mark before each value of a column, the byte before that, and the two after it.
-pub type Edges { offsets: Shorts, before: Shorts, after: Shorts }
+type Edges { offsets: Shorts = [0; lanes], before: Shorts = [0; lanes], after: Shorts = [0; lanes] }
 
 // Parts of a window.
 pub data Spans { count: LaneCount, starts: Shorts, sizes: Shorts }
@@ -57,11 +64,30 @@ pub inline fn each_of<E>(set: u64, visit: fn(Lane) fails E) {
   }
 }
 
-pub inline fn each_byte(byte: u8) -> u64 { 0x0101_0101_0101_0101 * u64(byte) }
+// Splits each word into four, from the low end up.
+pub inline fn quarters(words: Words) -> [Shorts; 4] {
+  var halves = [[u32(0); lanes]; 2], parts = [[u16(0); lanes]; 4]
+  for n in 0..2 {
+    for k in 0..lanes { halves[n][k] = u32.wrap(words[k] >> (32 * n)) }
+  }
 
-// Whether each byte is below the same byte of `limits`, which is from 1 to 128.
-pub inline fn are_below(bytes: u64, limits: u64) -> Bool {
-  ((bytes +% (each_byte(0x80) - limits)) | bytes) & each_byte(0x80) == 0
+  for n in 0..4 {
+    for k in 0..lanes { parts[n][k] = u16.wrap(halves[n / 2][k] >> (16 * (n % 2))) }
+  }
+
+  parts
+}
+
+pub inline fn join_quarters(parts: [Shorts; 4]) -> Words {
+  var halves = [[u32(0); lanes]; 2], words: Words = [0; lanes]
+  for n in 0..2 {
+    for k in 0..lanes {
+      halves[n][k] = u32(parts[2 * n][k]) | (u32(parts[2 * n + 1][k]) << 16)
+    }
+  }
+
+  for k in 0..lanes { words[k] = u64(halves[0][k]) | (u64(halves[1][k]) << 32) }
+  words
 }
 
 pub inline fn Spans.used(self) -> u64 { first_lanes(@count) }
@@ -78,7 +104,17 @@ pub simd fn Spans.load(self, window: [u8], reach: Reach) -> Words {
   words
 }
 
-// Flips bits in those bytes. Unlike storing whole words, that can't undo a neighbor's change.
+pub simd fn Spans.load_pair(self, window: [u8], reach: Reach) -> Shorts {
+  require is_window(window)
+
+  shifted = window[reach..][..window_size + 8]
+  var pairs: Shorts = [0; lanes]
+  for k in 0..lanes { pairs[k] = shifted.load_le16(@starts[k]) }
+  pairs
+}
+
+// Flips bits in eight bytes of each span. Unlike storing whole words, that can't undo a neighbor's
+// change.
 pub fn Spans.flip(self, edit window: [u8], reach: Reach, changes: Words) {
   require is_window(window)
 
@@ -88,39 +124,66 @@ pub fn Spans.flip(self, edit window: [u8], reach: Reach, changes: Words) {
   }
 }
 
-pub fn Rows.new(opening_marks: [Int], window_start: Int) -> Rows {
-  count: LaneCount = opening_marks.size
-  var rows = Rows { count, opening_marks: [opening_marks[count - 1]; lanes], window_start }
-  rows.opening_marks[..count].copy_from(opening_marks)
-  rows
+// Returns a table of zeros, with enough spare room that looking up a u16 never needs a guard. A
+// list this large comes straight from the system, so only the pages that are used take any memory.
+pub fn new_table() -> List<u16> { List.filled(600_000, 0) }
+
+pub inline fn look_up(table: [u16], indexes: Shorts) -> Shorts {
+  in_reach = table[..1 << 16]
+  var found: Shorts = [0; lanes]
+  for k in 0..lanes { found[k] = in_reach[indexes[k]] }
+  found
 }
 
-pub simd fn Rows.edges(self, window: [u8], mark_offsets: [Int], column: Size) -> Edges {
+inline fn load_four(window: [u8], starts: Shorts) -> [u32; lanes] {
   require is_window(window)
 
-  of_column = mark_offsets[column..]
-  var offsets: Shorts = [0; lanes], firsts: Shorts = [0; lanes], around = [u32(0); lanes]
-  for k in 0..lanes { offsets[k] = u16.wrap(of_column[@opening_marks[k]]) }
+  var words = [u32(0); lanes]
+  for k in 0..lanes { words[k] = window.load_le32(starts[k]) }
+  words
+}
 
-  // The window may begin with an opening mark, and no value ends at one.
-  for k in 0..lanes {
-    offsets[k] -%= u16.wrap(@window_start)
-    firsts[k] = offsets[k] -% u16(column > 0)
-  }
+pub fn Rows.new() -> Rows { Rows {} }
 
-  for k in 0..lanes { around[k] = window.load_le32(firsts[k]) }
-  shift = if column > 0 { 16 } else { 8 }
-  var before: Shorts = [0; lanes], after: Shorts = [0; lanes]
-  for k in 0..lanes {
-    (before[k], after[k]) = (u16(around[k] & 0xff), u16.wrap(around[k] >> shift))
-  }
+// Moves on to the rows that have these indexes in `text_marks`, and that end in the window.
+pub simd fn Rows.select(
+  edit self,
+  text_marks: [Int],
+  opening_marks: [Int],
+  columns: Int,
+  window_start: Int,
+) {
+  (@count, @window_start, @next_column) = (opening_marks.size, window_start, 0)
+  first = opening_marks[0]
+  @opening_marks = [0; lanes]
+  for k in 0..@count { @opening_marks[k] = u16(opening_marks[k] - first) }
 
+  in_window = text_marks[first..=opening_marks[@count - 1] + columns]
+  edit offsets = @marks[..in_window.size]
+  for n, offset in in_window { offsets[n] = u16.wrap(offset) -% u16.wrap(window_start) }
+}
+
+inline fn Rows.edges(self, window: [u8], column: Size, bytes_before: u16) -> Edges {
+  require is_window(window), bytes_before <= 1
+
+  offsets = look_up(@marks[column..], @opening_marks)
+  var firsts: Shorts = [0; lanes], before: Shorts = [0; lanes], after: Shorts = [0; lanes]
+  for k in 0..lanes { firsts[k] = offsets[k] -% bytes_before }
+  around = load_four(window, firsts)
+  for k in 0..lanes { before[k] = u16(around[k] & 0xff) }
+  for k in 0..lanes { after[k] = u16.wrap(around[k] >> (8 + 8 * bytes_before)) }
   Edges { offsets, before, after }
 }
 
-// Returns the values between two sets of marks, without the spaces around them.
-pub simd fn Rows.between(self, window: [u8], left: Edges, right: Edges) -> Cells {
+// Returns the next column's values, without the spaces around them.
+pub simd fn Rows.next(edit self, window: [u8]) -> Cells {
   require is_window(window)
+
+  // The window may begin with an opening mark, and no value ends at one.
+  left = if @next_column == 0 { @edges(window, 0, bytes_before: 0) } else { @next_edges }
+  @next_column += 1
+  right = @edges(window, @next_column, bytes_before: 1)
+  @next_edges = right
 
   var spans = Spans { count: @count, starts: [0; lanes], sizes: [0; lanes] }
   var firsts: Shorts = [0; lanes]
@@ -133,16 +196,14 @@ pub simd fn Rows.between(self, window: [u8], left: Edges, right: Edges) -> Cells
     spans.sizes[k] = right.offsets[k] -% spans.starts[k]
   }
 
-  with_more_space = masks.bitmask_x64(k => min(firsts[k], right.before[k]) <= ' ')
-  each_of(with_more_space & spans.used(), k => {
-    (start, end) = trim(window, Int(left.offsets[k]) + 1, right.offsets[k])
-    (spans.starts[k], spans.sizes[k], firsts[k]) = (u16(start), u16(end - start), window[start])
-  })
+  with_more_space = masks.bitmask_x64(k => min(firsts[k], right.before[k]) <= ' ') & spans.used()
+  if with_more_space != 0 {
+    spans.trim(window, with_more_space, left.offsets, right.offsets, edit firsts)
+  }
 
   var nulls = masks.bitmask_x64(k => (firsts[k] == 'N') & (spans.sizes[k] == 4)) & spans.used()
   if nulls != 0 {
-    var words = [u32(0); lanes]
-    for k in 0..lanes { words[k] = window.load_le32(spans.starts[k]) }
+    words = load_four(window, spans.starts)
     nulls &= lanes_where(k => words[k] == "NULL".bytes.load_le32(0))
   }
 
@@ -150,7 +211,28 @@ pub simd fn Rows.between(self, window: [u8], left: Edges, right: Edges) -> Cells
   Cells { spans, nulls, strings, negatives: masks.bitmask_x64(k => firsts[k] == '-') }
 }
 
-pub fn trim(text: [u8], from: Int, to: Int) -> (Int, Int) {
+fn Spans.trim(
+  edit self,
+  window: [u8],
+  chosen: u64,
+  left: Shorts,
+  right: Shorts,
+  edit firsts: Shorts,
+) {
+  hint.no_inline()
+  each_of(chosen, k => {
+    (start, end) = trim(window, Int(left[k]) + 1, right[k])
+    (@starts[k], @sizes[k], firsts[k]) = (u16(start), u16(end - start), window[start])
+  })
+}
+
+// The text between two marks usually has at most one space, at its start.
+pub inline fn trim(text: [u8], from: Size, to: Size) -> (Size, Size) {
+  start = from + Int(text[from] <= ' ')
+  if text[start] > ' ' and text[to - 1] > ' ' { (start, to) } else { trim_any(text, from, to) }
+}
+
+fn trim_any(text: [u8], from: Size, to: Size) -> (Size, Size) {
   hint.no_inline()
   var start = from, end = to
   while start < end and marks.is_space(text[start]) { start += 1 }

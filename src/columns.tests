@@ -16,8 +16,9 @@ pub fn rewritten(values: [Text], rewrite: fn(edit [u8], Cells) -> u64) -> List<T
     size = text.size
     text.grow_to(cells.window_size + cells.padding, ' ')
 
-    rows = Rows.new(List.filled_by(group.size, k => k), 0)
-    found = rows.between(text, rows.edges(text, offsets, 0), rows.edges(text, offsets, 1))
+    var rows = Rows.new()
+    rows.select(offsets, List.filled_by(group.size, k => k), 1, 0)
+    found = rows.next(text)
     done = rewrite(edit text, found)
     after = List.filled_by(group.size, k => text[offsets[k] + 1..offsets[k + 1]].utf8_lossy())
     expect text[..size + cells.padding].trim_end() == "({after.join(",")})".bytes

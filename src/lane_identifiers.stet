@@ -49,7 +49,7 @@ inline fn find_tails(edit values: Sheet) -> Row {
       skipped = if is_leading { min(row.digit[k], 1) } else { 0 }
       radix = if is_leading { 1 + 8 * skipped } else { row.radix[k] }
       (row.first[k], row.radix[k], row.digit[k]) =
-        (row.first[k] +% skipped, radix, row.digit[k] - skipped)
+        (row.first[k] +% skipped, radix, row.digit[k] -% skipped)
 
       is_symbol = radix > 1
       needed = weight(radix)

@@ -8,7 +8,7 @@ fn check(values: [Text], places: Int) {
   column = Column.parse("t", "a {kind}") else panic("the definition is well formed")
   var tables = RoundTables.new(test_key, salt)
   results = columns.rewritten(values, (edit text, found) => {
-    short = Numbers.read(text, found, places)
+    short = Numbers.read(text, found, u16(places))
     short.substitute(edit tables, edit text)
     short.valid
   })

@@ -63,6 +63,7 @@ fn salt_of(key: Key, action: Action) -> u64 {
 pub type Rewriter {
   key: Key,
   pending: Pending,
+  rows: Rows = Rows.new(),
   sheet: Box<Sheet> = Box.of(Sheet.new()),
   dictionary: Dictionary? = none,
   round_tables: Shelf<RoundTables> = Shelf.new(),
@@ -108,7 +109,8 @@ fn Rewriter.rewrite_table(edit self, edit batch: Batch, runs: [Int]) {
       .partition_point(mark => marks[mark + plan.rules.size] < start + window_size)
     count = max(in_window, 1)
     if count >= min_lanes {
-      @rewrite_columns(edit batch.text, marks, plan.rules, salts, Rows.new(rest[..count], start))
+      @rows.select(marks, rest[..count], plan.rules.size, start)
+      @rewrite_columns(edit batch.text, plan.rules, salts)
     } else {
       for mark in rest[..count] {
         @rewrite_row(edit batch.text, marks[mark..], plan.rules, salts)
@@ -126,21 +128,10 @@ fn Rewriter.rewrite_row(edit self, edit text: [u8], marks: [Int], rules: [Rule],
   }
 }
 
-fn Rewriter.rewrite_columns(
-  edit self,
-  edit text: [u8],
-  marks: [Int],
-  rules: [Rule],
-  salts: [u64],
-  rows: Rows,
-) {
-  (from, to) = (rows.window_start, rows.window_start + window_size + padding)
-  var left = rows.edges(text[from..to], marks, 0)
+fn Rewriter.rewrite_columns(edit self, edit text: [u8], rules: [Rule], salts: [u64]) {
+  (from, to) = (@rows.window_start, @rows.window_start + window_size + padding)
   for column, rule in rules {
-    right = rows.edges(text[from..to], marks, column + 1)
-    values = rows.between(text[from..to], left, right)
-    left = right
-
+    values = @rows.next(text[from..to])
     rest = @rewrite_cells(edit text[from..to], from, rule, salts[column], values)
     cells.each_of(rest, k => {
       (start, end) = (from + values.spans.starts[k], from + values.spans.end(k))
@@ -189,7 +180,7 @@ fn Rewriter.rewrite_numbers(
   places: Int,
 ) -> u64 {
   if places >= round_tables.max_digits { return 0 }
-  short = Numbers.read(window, values, places)
+  short = Numbers.read(window, values, u16(places))
   if action is :substitute(_) and short.valid != 0 {
     key = @key
     edit tables = @round_tables.table_for(salt, () => RoundTables.new(key, salt)) else return 0

@@ -3,7 +3,7 @@
 // Half of a number of up to eight digits has at most 10,000 values, so every offset that a round
 // can add fits in a small table. Looking them up is about four times as fast as hashing.
 import arrays
-import ./cells { lanes }
+import ./cells { Shorts, lanes }
 import ./cipher { Key }
 import ./identifiers
 
@@ -22,14 +22,12 @@ const right_radixes: [u16; 16] = [1, 1, 10, 10, 100, 100, 1000, 1000, 10_000, 0,
 const starts: [u16; 16] =
   arrays.filled_by(n => u16(left_radixes[..n].sum() + right_radixes[..n].sum()))
 
-pub type Halves = [u16; lanes]
-
 // The tables are filled for counts of digits below `filled`.
 pub type RoundTables {
   key: Key,
   salt: u64,
   filled: Int = 0,
-  offsets: List<u16> = List.filled(tables * table_size, 0),
+  offsets: List<u16> = cells.new_table(),
 }
 
 pub fn RoundTables.new(key: Key, salt: u64) -> RoundTables { RoundTables { key, salt } }
@@ -53,9 +51,9 @@ fn RoundTables.fill_next(edit self) {
 }
 
 // Does what `cipher.permute` does to the pair of a number that has `digits[k]` digits.
-pub simd fn RoundTables.permute(edit self, digits: Halves, edit left: Halves, edit right: Halves) {
+pub simd fn RoundTables.permute(edit self, digits: Shorts, edit left: Shorts, edit right: Shorts) {
   var longest: u16 = 0
-  var left_radix: Halves = [0; lanes], right_radix: Halves = [0; lanes], start: Halves = [0; lanes]
+  var left_radix: Shorts = [0; lanes], right_radix: Shorts = [0; lanes], start: Shorts = [0; lanes]
   for k in 0..lanes {
     longest = max(longest, digits[k])
     left_radix[k] = left_radixes[digits[k] & 15]
@@ -64,9 +62,9 @@ pub simd fn RoundTables.permute(edit self, digits: Halves, edit left: Halves, ed
   }
 
   while @filled <= longest { @fill_next() }
-  var indexes: Halves = [0; lanes]
+  var indexes: Shorts = [0; lanes]
   for index in 0..tables {
-    table = @offsets[index * table_size..][..table_size]
+    table = @offsets[index * table_size..]
     for k in 0..lanes { indexes[k] = start[k] +% right[k] }
     add_offsets(table, indexes, left_radix, edit left)
     for k in 0..lanes { indexes[k] = start[k] +% right_radix[k] +% left[k] }
@@ -74,9 +72,8 @@ pub simd fn RoundTables.permute(edit self, digits: Halves, edit left: Halves, ed
   }
 }
 
-inline fn add_offsets(table: [u16], indexes: Halves, radix: Halves, edit half: Halves) {
-  var offsets: Halves = [0; lanes]
-  for k in 0..lanes { offsets[k] = table[indexes[k] % table_size] }
+inline fn add_offsets(table: [u16], indexes: Shorts, radix: Shorts, edit half: Shorts) {
+  offsets = cells.look_up(table, indexes)
 
   // If the sum is below the radix, subtracting that wraps around to a larger number.
   for k in 0..lanes {

@@ -48,17 +48,7 @@ simd fn Sheet.measure(edit self, sizes: Shorts, wanted: u64) -> Row {
 simd fn turn(words: Words, edit rows: [Symbols]) {
   require rows.size == 8
 
-  var halves = [[u32(0); lanes]; 2], quarters = [[u16(0); lanes]; 4]
-  for n in 0..2 {
-    for k in 0..lanes { halves[n][k] = u32.wrap(words[k] >> (32 * n)) }
-  }
-
-  for n in 0..4 {
-    for k in 0..lanes {
-      quarters[n][k] = u16.wrap(halves[n / 2][k] >> (16 * (n % 2)))
-    }
-  }
-
+  quarters = cells.quarters(words)
   for n in 0..8 {
     for k in 0..lanes {
       rows[n].bytes[k] = u8.wrap(quarters[n / 2][k] >> (8 * (n % 2)))
@@ -88,7 +78,7 @@ simd fn Sheet.classify(edit self, sizes: Row) {
 simd fn Sheet.changes(self, start: Int) -> Words {
   require 0 <= start <= max_width - 8
 
-  var bytes = [[u8(0); lanes]; 8], quarters = [[u16(0); lanes]; 4], halves = [[u32(0); lanes]; 2]
+  var bytes = [[u8(0); lanes]; 8], quarters = [[u16(0); lanes]; 4]
   for n in 0..8 {
     changed = if start + n < @width { @held } else { 0 }
     for k in 0..lanes {
@@ -103,13 +93,5 @@ simd fn Sheet.changes(self, start: Int) -> Words {
     }
   }
 
-  for n in 0..2 {
-    for k in 0..lanes {
-      halves[n][k] = u32(quarters[2 * n][k]) | (u32(quarters[2 * n + 1][k]) << 16)
-    }
-  }
-
-  var words: Words = [0; lanes]
-  for k in 0..lanes { words[k] = u64(halves[0][k]) | (u64(halves[1][k]) << 32) }
-  words
+  cells.join_quarters(quarters)
 }

@@ -19,7 +19,7 @@ pub data Run {
 
 pub inline fn Run.opening_mark(self, row: Int) -> Int { @first_mark + row * (@plan.rules.size + 2) }
 
-pub simd fn Run.add_opening_marks(self, edit opening_marks: List<Int>) {
+pub fn Run.add_opening_marks(self, edit opening_marks: List<Int>) {
   opening_marks.reserve(@row_count)
   for mark in @first_mark..@opening_mark(@row_count) by @plan.rules.size + 2 {
     opening_marks.push(mark)
