@@ -57,7 +57,7 @@ inline fn two_digits(bytes: u16) -> u16 { 10 * (bytes & 15) + ((bytes >> 8) & 15
 pub type Calendar { key: Key, salt: u64, entries: List<u16> }
 
 pub fn Calendar.new(key: Key, salt: u64) -> Calendar {
-  Calendar { key, salt, entries: cells.new_table() }
+  Calendar { key, salt, entries: List.filled(years * codes_per_year + day_mask, 0) }
 }
 
 inline fn era(year: u16) -> u16 { year / years + 1 }

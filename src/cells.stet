@@ -28,7 +28,7 @@ pub type Reach = Int where 0 <= it <= padding - 8
 pub type Rows {
   count: LaneCount = 1,
   pub readonly window_start: Int = 0,
-  marks: List<u16> = new_table(),
+  marks: List<u16> = [],
   opening_marks: Shorts = [0; lanes],
   next_column: Size = 0,
   next_edges: Edges = Edges {},
@@ -124,14 +124,9 @@ pub fn Spans.flip(self, edit window: [u8], reach: Reach, changes: Words) {
   }
 }
 
-// Returns a table of zeros, with enough spare room that looking up a u16 never needs a guard. A
-// list this large comes straight from the system, so only the pages that are used take any memory.
-pub fn new_table() -> List<u16> { List.filled(600_000, 0) }
-
 pub inline fn look_up(table: [u16], indexes: Shorts) -> Shorts {
-  in_reach = table[..1 << 16]
   var found: Shorts = [0; lanes]
-  for k in 0..lanes { found[k] = in_reach[indexes[k]] }
+  for k in 0..lanes { found[k] = table[indexes[k]] }
   found
 }
 
@@ -159,6 +154,7 @@ pub simd fn Rows.select(
   for k in 0..@count { @opening_marks[k] = u16(opening_marks[k] - first) }
 
   in_window = text_marks[first..=opening_marks[@count - 1] + columns]
+  @marks.grow_to(in_window.size, 0)
   edit offsets = @marks[..in_window.size]
   for n, offset in in_window { offsets[n] = u16.wrap(offset) -% u16.wrap(window_start) }
 }

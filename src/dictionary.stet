@@ -9,7 +9,12 @@ import ./lane_aliases
 import ./marks
 import ./sheet { Sheet }
 
-const slot_bits = 15
+const slot_bits = 14
+
+// An entry that has just been used outlasts this many newcomers, so that rare words seldom push out
+// common ones.
+const full_credit: u8 = 3
+
 const max_spelling = 16
 
 // A value has to fit in one mask.
@@ -57,6 +62,7 @@ type Waiting { word: Word, start: Int }
 pub type Dictionary {
   key: Key,
   entries: List<Entry> = List.filled(1 << slot_bits, Entry {}),
+  credits: List<u8> = List.filled(1 << slot_bits, 0),
   waiting: List<Waiting> = [],
 
   // Room for the work on one column's cells.
@@ -78,7 +84,8 @@ pub fn Dictionary.write(
 ) -> u64 {
   (short, queued) = queue_values(window, spans, wanted, edit @rests)
   count = split(window, @entries, queued, edit @rests, edit @words)
-  unknown_count = write_known(@entries, @words[..count], edit window, edit @unknown[..count])
+  unknown_count =
+    write_known(@entries, edit @credits, @words[..count], edit window, edit @unknown[..count])
   for index in @unknown[..unknown_count] {
     @waiting.push(Waiting { word: @words[index], start: window_start + @words[index].start })
   }
@@ -90,7 +97,7 @@ pub fn Dictionary.write(
 pub fn Dictionary.catch_up(edit self, edit text: [u8], edit scratch: Sheet, min_count: LaneCount) {
   while @waiting.size >= min_count {
     first = max(@waiting.size - lanes, 0)
-    learn(@key, @waiting[first..], edit @entries, edit text, edit scratch)
+    learn(@key, @waiting[first..], edit @entries, edit @credits, edit text, edit scratch)
     @waiting.truncate(first)
   }
 }
@@ -159,12 +166,14 @@ simd fn split(
 // Lists the indexes of the words that aren't in the table, and returns how many those are.
 simd fn write_known(
   entries: [Entry],
+  edit credits: [u8],
   words: [Word],
   edit window: [u8],
   edit unknown: [u16],
 ) -> Int {
   require cells.is_window(window)
-  require entries.size == 1 << slot_bits, unknown.size == words.size, words.size <= max_words
+  require entries.size == 1 << slot_bits, credits.size == entries.size
+  require unknown.size == words.size, words.size <= max_words
 
   var count: Size = 0
   for index, word in words {
@@ -173,6 +182,7 @@ simd fn write_known(
     if_known = 0 -% u64(is_known)
     change = Spelling { low: entry.change.low & if_known, high: entry.change.high & if_known }
     change.flip(edit window[word.start..])
+    credits[word.slot] |= full_credit & u8.wrap(if_known)
     unknown[count] = u16(index)
     count += Int(not is_known)
   }
@@ -184,6 +194,7 @@ fn learn(
   key: Key,
   waiting: [Waiting],
   edit entries: [Entry],
+  edit credits: [u8],
   edit text: [u8],
   edit scratch: Sheet,
 ) {
@@ -219,6 +230,10 @@ fn learn(
       }
     }
 
-    entries[word.slot] = Entry { word: word.spelling, change }
+    if credits[word.slot] > 0 {
+      credits[word.slot] -= 1
+    } else {
+      entries[word.slot] = Entry { word: word.spelling, change }
+    }
   }
 }

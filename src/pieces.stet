@@ -2,6 +2,7 @@
 // without waiting for the one before it. That's only a guess, which the splitter checks.
 import io
 import system
+import ./cells
 
 // A piece, its marks and its output should fit in one core's cache together.
 pub const usual_size = 128 * 1024
@@ -61,7 +62,7 @@ fn Divider.next_range(edit self, whole: WholeFile) -> Content {
 
 fn Divider.read_next(edit self, input: Input, take text: List<u8>) -> Content {
   var size = @unused.size
-  text.grow_to(@piece_size, 0)
+  resize(edit text, @piece_size)
   text[..size].copy_from(@unused)
   while size < @piece_size and not @has_ended {
     count = input.read_some(@position, edit text[size..@piece_size])
@@ -100,10 +101,16 @@ fn likely_row_end(text: [u8]) -> Int {
 }
 
 fn WholeFile.read(self, start: Int, end: Int, take text: List<u8>) -> List<u8> {
-  text.grow_to(end - start, 0)
-  text.truncate(end - start)
+  resize(edit text, end - start)
   if @file.read_at(start, edit text) < text.size { fail @file.error(:busy) }  // It has shrunk.
   text
+}
+
+// A new list gets all the room that it will need, since growing it later would double it.
+fn resize(edit text: List<u8>, size: Int) {
+  if text.is_empty() { text.reserve_exact(size + search_size + cells.padding) }
+  text.grow_to(size, 0)
+  text.truncate(size)
 }
 
 // Returns 0 at the end of the input.

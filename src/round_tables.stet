@@ -9,10 +9,6 @@ import ./identifiers
 
 pub const max_digits = 8
 
-// A table has two rounds' offsets, for all counts of digits.
-const tables = cipher.rounds / 2
-const table_size = 1 << 15
-
 // By the count of digits. The first digit isn't 0, and is in the left half.
 const left_radixes: [u16; 16] = [1, 9, 9, 90, 90, 900, 900, 9000, 9000, 0, 0, 0, 0, 0, 0, 0]
 const right_radixes: [u16; 16] = [1, 1, 10, 10, 100, 100, 1000, 1000, 10_000, 0, 0, 0, 0, 0, 0, 0]
@@ -22,12 +18,12 @@ const right_radixes: [u16; 16] = [1, 1, 10, 10, 100, 100, 1000, 1000, 10_000, 0,
 const starts: [u16; 16] =
   arrays.filled_by(n => u16(left_radixes[..n].sum() + right_radixes[..n].sum()))
 
-// The tables are filled for counts of digits below `filled`.
+// Each table has two rounds' offsets. They're filled for counts of digits below `filled`.
 pub type RoundTables {
   key: Key,
   salt: u64,
   filled: Int = 0,
-  offsets: List<u16> = cells.new_table(),
+  tables: List<List<u16>> = List.filled(cipher.rounds / 2, []),
 }
 
 pub fn RoundTables.new(key: Key, salt: u64) -> RoundTables { RoundTables { key, salt } }
@@ -35,8 +31,10 @@ pub fn RoundTables.new(key: Key, salt: u64) -> RoundTables { RoundTables { key, 
 fn RoundTables.fill_next(edit self) {
   (left_radix, right_radix) = (left_radixes[@filled], right_radixes[@filled])
   tweak = identifiers.tweak_for(@salt, left_radix, right_radix)
-  for index in 0..tables {
-    edit part = @offsets[index * table_size + starts[@filled]..]
+  for index, edit table in @tables {
+    table.reserve_exact(starts[max_digits + 1] - table.size)
+    table.grow_by(left_radix + right_radix, 0)
+    edit part = table[starts[@filled]..]
     cipher.list_offsets(@key, tweak, u8(2 * index), left_radix, edit part[..right_radix])
     cipher.list_offsets(
       @key,
@@ -63,8 +61,7 @@ pub simd fn RoundTables.permute(edit self, digits: Shorts, edit left: Shorts, ed
 
   while @filled <= longest { @fill_next() }
   var indexes: Shorts = [0; lanes]
-  for index in 0..tables {
-    table = @offsets[index * table_size..]
+  for table in @tables {
     for k in 0..lanes { indexes[k] = start[k] +% right[k] }
     add_offsets(table, indexes, left_radix, edit left)
     for k in 0..lanes { indexes[k] = start[k] +% right_radix[k] +% left[k] }

@@ -11,7 +11,6 @@ import ./policy { Policy }
 import ./rewriter { Rewriter }
 import ./splitter { Splitter }
 
-const locker_size = 2
 const turn_passed = tasks.Notify.new()
 
 pub data LostOutput { cause: io.Error }
@@ -31,23 +30,30 @@ pub fn Relay.pass_on(edit self, take splitter: Splitter) {
   turn_passed.derive(@next_piece).wake_all()
 }
 
-// Holds a few values for each core between its pieces, so that their memory stays in its cache.
-port type Lockers<T: Owned> { by_core: Map<Int, List<T>> = Map() }
+// Holds values between pieces, each with the number of the core whose cache it's likely to be in.
+port type Pool<T: Owned> { idle: List<(Int, T)> = [] }
 
-locked port Buffers = Lockers<List<u8>>
-locked port Workspaces = Lockers<Workspace>
+locked port Buffers = Pool<List<u8>>
+locked port Workspaces = Pool<Workspace>
 
-type Workspace { rewriter: Rewriter, spare: Scan = Scan {} }
+type Workspace { rewriter: Rewriter, spare: Scan }
 type Output { text: List<u8>, core: Int }
 
-pub fn Lockers.fetch<T: Owned>(edit self, core: Int) -> T? {
-  @by_core.get_or_insert(core, []).pop()
+// Room that's never used takes no memory, but a list that has been outgrown does.
+fn Workspace.new(key: Key) -> Workspace {
+  var spare = Scan {}
+  spare.marks.reserve(pieces.usual_size / 2)
+  Workspace { rewriter: Rewriter.new(key), spare }
 }
 
-pub fn Lockers.store<T: Owned>(edit self, core: Int, take value: T) {
-  edit locker = @by_core.get_or_insert(core, [])
-  if locker.size < locker_size { locker.push(value) }
+// Prefers the value that this core used last.
+pub fn Pool.fetch<T: Owned>(edit self, core: Int) -> T? {
+  if @idle.is_empty() { return none }
+  (_, value) = @idle.remove(@idle.find_last_where(((user, _)) => user == core) else 0)
+  value
 }
+
+pub fn Pool.store<T: Owned>(edit self, core: Int, take value: T) { @idle.push((core, value)) }
 
 fn spare_buffer() -> List<u8> { Buffers.fetch(ThisCore.me()) else [] }
 
@@ -60,7 +66,7 @@ fn wait_for_turn(piece: Int) -> Splitter? {
 fn disguise_piece(input: Input, key: Key, take piece: Piece) -> Output? {
   core = ThisCore.me()
   text = input.load(take piece.content, spare_buffer)
-  var workspace = Workspaces.fetch(core) else Workspace { rewriter: Rewriter.new(key) }
+  var workspace = Workspaces.fetch(core) else Workspace.new(key)
   scan = marks.scan(text, replace(edit workspace.spare, Scan {}))
 
   var splitter = try wait_for_turn(piece.number)
@@ -89,9 +95,12 @@ pub fn disguise(
   key: Key,
   piece_size: Int = pieces.usual_size,
 ) -> List<(Text, Int)> {
+  // A pipe holds little, so every core would stall whenever its writer had to wait for one.
+  if input is not :whole(_) and cores.count() >= 4 { cores.at_most(cores.count() - 1) }
+
   with Turns = Relay { splitter: Splitter.new(policy) },
-      Buffers = Lockers<List<u8>> {},
-      Workspaces = Lockers<Workspace> {} {
+      Buffers = Pool<List<u8>> {},
+      Workspaces = Pool<Workspace> {} {
     (piece_count, _) = cores.fold_stream(
       Divider.new(piece_size),
       (edit divider) => divider.next(input, spare_buffer),
