@@ -94,6 +94,11 @@ pub inline fn Spans.used(self) -> u64 { first_lanes(@count) }
 
 pub inline fn Spans.end(self, lane: Lane) -> Int { Int(@starts[lane]) + @sizes[lane] }
 
+// The lanes that don't hold a string mean nothing afterward.
+pub simd fn Spans.drop_quotes(edit self) {
+  for k in 0..lanes { (@starts[k], @sizes[k]) = (@starts[k] +% 1, @sizes[k] -% 2) }
+}
+
 // Returns eight bytes of each span, even if they go past its end.
 pub simd fn Spans.load(self, window: [u8], reach: Reach) -> Words {
   require is_window(window)

@@ -9,7 +9,7 @@ import ./lane_aliases
 import ./marks
 import ./sheet { Sheet }
 
-const slot_bits = 14
+const slot_bits = 15
 
 // An entry that has just been used outlasts this many newcomers, so that rare words seldom push out
 // common ones.

@@ -265,6 +265,15 @@ inline fn list_marks(
 
 // Checks a stretch's characters beyond ASCII. `checked` is the end of the last one that was valid.
 inline fn find_invalid_utf8(text: [u8], start: Size, bytes: Masks, edit checked: Int) -> Int? {
+  // If there are many, it's quicker to check the whole stretch, up to the end of its last
+  // character.
+  if bit_count(bytes) > block_size {
+    from = max(checked, start)
+    checked = min(start + stretch_size, text.size)
+    while checked < text.size and text[checked] & 0xc0 == 0x80 { checked += 1 }
+    return text[from..checked].find_invalid_utf8().map(at => from + at)
+  }
+
   var unchecked_blocks = u64(blocks_where(b => bytes[b] != 0))
   while unchecked_blocks != 0 {
     block = masks.first_set_bit(unchecked_blocks)

@@ -87,6 +87,15 @@ test "the first byte that isn't UTF-8 is found" (lead: u8, valid: Text, bytes: L
   expect scan(text) == plain_scan(text)
 }
 
+test "a long text beyond ASCII is checked across the edge of a stretch" {
+  whole = concat([" ".repeat(each(0, 1, 2040, 2041)), "🙂".repeat(each(3, 514, 600))])
+  expect scan(whole) == plain_scan(whole)
+  for at in stretch_size - 3..min(stretch_size + 3, whole.size) {
+    damaged = concat([whole[..at], whole[at + 1..]])
+    expect scan(damaged) == plain_scan(damaged)
+  }
+}
+
 test "every byte is classified as a plain scan would, wherever it stands" {
   for byte in 0..256 {
     for before in ["", "'", `'\`, "''"] {

@@ -215,17 +215,20 @@ fn Rewriter.substitute_identifiers(
   spans: Spans,
   wanted: u64,
 ) -> u64 {
-  if column.kind is not :text {
+  var inside = spans
+  if column.kind is :text {
+    inside.drop_quotes()
+  } else {
     cells.each_of(wanted, k => {
       if not column.accepts(window[spans.starts[k]..spans.end(k)]) { fail SomeBadValue {} }
     })
   }
 
   edit values = @sheet.value
-  values.read(spans.sizes, wanted, reach => spans.load(window, reach))
+  values.read(inside.sizes, wanted, reach => inside.load(window, reach))
   if values.held == 0 { return 0 }
   lane_identifiers.substitute(@key, salt, spans.count, edit values)
-  values.write((reach, changes) => spans.flip(edit window, reach, changes))
+  values.write((reach, changes) => inside.flip(edit window, reach, changes))
   values.held
 }
 

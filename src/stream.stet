@@ -37,7 +37,7 @@ locked port Buffers = Pool<List<u8>>
 locked port Workspaces = Pool<Workspace>
 
 type Workspace { rewriter: Rewriter, spare: Scan }
-type Output { text: List<u8>, core: Int }
+type Output { text: List<u8>, core: Int, is_reusable: Bool }
 
 // Room that's never used takes no memory, but a list that has been outgrown does.
 fn Workspace.new(key: Key) -> Workspace {
@@ -73,6 +73,8 @@ fn disguise_piece(input: Input, key: Key, take piece: Piece) -> Output? {
   var cut = splitter.cut(text, scan, piece.is_last)
   Turns.pass_on(splitter)
 
+  // A list that has held a very long row would be wasted on ordinary pieces.
+  is_reusable = (cut?.text.size else 0) <= 2 * pieces.usual_size
   if edit cut is some(batch) {
     workspace.rewriter.rewrite(edit batch)
     swap(edit workspace.spare, edit batch.scan)
@@ -80,12 +82,12 @@ fn disguise_piece(input: Input, key: Key, take piece: Piece) -> Output? {
 
   Workspaces.store(core, workspace)
   rewritten = try take cut
-  Output { text: take rewritten.text, core }
+  Output { text: take rewritten.text, core, is_reusable }
 }
 
 fn write(take output: Output) {
   io.write_stdout(output.text) catch e { fail LostOutput { cause: e } }
-  Buffers.store(output.core, take output.text)
+  if output.is_reusable { Buffers.store(output.core, take output.text) }
 }
 
 // Returns the number of rows in each table.
