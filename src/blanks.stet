@@ -1,5 +1,4 @@
 // Blanks values in place. This is the only action that changes a value's size, so it comes last.
-import hint
 import ./cells
 import ./schema { Column }
 import ./splitter { Batch, Run }
@@ -37,7 +36,7 @@ pub fn apply(edit batch: Batch) {
     }
 
     if blanks.is_empty() { continue }
-    progress = blank_rows(edit batch.text, batch.scan.marks, run, blanks, progress)
+    blank_rows(edit batch.text, batch.scan.marks, run, blanks, edit progress)
   }
 
   batch.text.truncate(batch.text.size - cells.padding)
@@ -46,31 +45,59 @@ pub fn apply(edit batch: Batch) {
   }
 }
 
-simd fn blank_rows(
+fn blank_rows(
   edit text: List<u8>,
   marks: [Int],
   run: Run,
   blanks: [Blank],
-  so_far: Progress,
-) -> Progress {
-  var progress = so_far
-  for opening_mark in run.first_mark..run.opening_mark(run.row_count) by run.plan.rules.size + 2 {
+  edit progress: Progress,
+) {
+  are_short = blanks.all(blank => blank.text.size <= 8)
+  var row = 0
+  while row < run.row_count {
     for blank in blanks {
-      mark = opening_mark + blank.column
-      (start, end) =
-        cells.trim(text, marks[mark] + progress.shift + 1, marks[mark + 1] + progress.shift)
-      if progress.unread - progress.written >= overshoot and blank.text.size <= 8 {
-        kept: Size = start - progress.unread
-        move_quickly(edit text, progress.unread, progress.written, kept)
-        text.store_le64(progress.written + kept, blank.as_word)
-        (progress.written, progress.unread) = (progress.written + kept + blank.text.size, end)
-      } else {
-        progress = blank_exactly(edit text, start, end, blank.text, progress, marks.size)
-      }
+      (start, end) = progress.find(text, marks, run.opening_mark(row) + blank.column)
+      progress = blank_exactly(edit text, start, end, blank.text, progress, marks.size)
+    }
+
+    row += 1
+    if are_short {
+      row = blank_quickly(edit text, marks, run, row, blanks, edit progress)
     }
   }
+}
 
-  progress
+// Returns where the value after a mark is now.
+inline fn Progress.find(self, text: [u8], marks: [Int], mark: Int) -> (Size, Size) {
+  cells.trim(text, marks[mark] + @shift + 1, marks[mark + 1] + @shift)
+}
+
+// Goes on for as long as the blanks have freed enough room to overshoot, and returns the next row.
+simd fn blank_quickly(
+  edit text: [u8],
+  marks: [Int],
+  run: Run,
+  first_row: Int,
+  blanks: [Blank],
+  edit progress: Progress,
+) -> Int {
+  var now = progress, row = first_row, opening_mark = run.opening_mark(first_row)
+  (marks_per_row, min_room) = (run.plan.rules.size + 2, overshoot + max_growth * blanks.size)
+  while row < run.row_count and now.unread - now.written >= min_room {
+    for blank in blanks {
+      (start, end) = now.find(text, marks, opening_mark + blank.column)
+      kept: Size = start - now.unread
+      move_quickly(edit text, now.unread, now.written, kept)
+      text.store_le64(now.written + kept, blank.as_word)
+      (now.written, now.unread) = (now.written + kept + blank.text.size, end)
+    }
+
+    row += 1
+    opening_mark += marks_per_row
+  }
+
+  progress = now
+  row
 }
 
 inline fn move_quickly(edit text: [u8], from: Size, to: Size, size: Size) {
@@ -91,7 +118,6 @@ fn blank_exactly(
   progress: Progress,
   max_blanks: Int,
 ) -> Progress {
-  hint.no_inline()
   text.copy_items(progress.unread, progress.written, start - progress.unread)
   written = progress.written + (start - progress.unread) + blank.size
 

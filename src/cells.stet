@@ -1,7 +1,5 @@
 // One column's values in up to 64 rows, with a row in each lane. A u64 stands for a set of lanes.
-import hint
 import masks
-import ./marks
 
 pub const lanes = 64
 
@@ -151,7 +149,7 @@ pub simd fn Rows.select(
   text_marks: [Int],
   opening_marks: [Int],
   columns: Int,
-  window_start: Int,
+  window_start: Size,
 ) {
   (@count, @window_start, @next_column) = (opening_marks.size, window_start, 0)
   first = opening_marks[0]
@@ -161,7 +159,7 @@ pub simd fn Rows.select(
   in_window = text_marks[first..=opening_marks[@count - 1] + columns]
   @marks.grow_to(in_window.size, 0)
   edit offsets = @marks[..in_window.size]
-  for n, offset in in_window { offsets[n] = u16.wrap(offset) -% u16.wrap(window_start) }
+  for n, offset in in_window { offsets[n] = u16(offset - window_start) }
 }
 
 inline fn Rows.edges(self, window: [u8], column: Size, bytes_before: u16) -> Edges {
@@ -169,7 +167,7 @@ inline fn Rows.edges(self, window: [u8], column: Size, bytes_before: u16) -> Edg
 
   offsets = look_up(@marks[column..], @opening_marks)
   var firsts: Shorts = [0; lanes], before: Shorts = [0; lanes], after: Shorts = [0; lanes]
-  for k in 0..lanes { firsts[k] = offsets[k] -% bytes_before }
+  for k in 0..lanes { firsts[k] = offsets[k] - bytes_before }
   around = load_four(window, firsts)
   for k in 0..lanes { before[k] = u16(around[k] & 0xff) }
   for k in 0..lanes { after[k] = u16.wrap(around[k] >> (8 + 8 * bytes_before)) }
@@ -193,8 +191,8 @@ pub simd fn Rows.next(edit self, window: [u8]) -> Cells {
   for k in 0..lanes {
     has_space = left.after[k] & 0xff <= ' '
     firsts[k] = if has_space { left.after[k] >> 8 } else { left.after[k] & 0xff }
-    spans.starts[k] = left.offsets[k] +% if has_space { 2 } else { 1 }
-    spans.sizes[k] = right.offsets[k] -% spans.starts[k]
+    spans.starts[k] = left.offsets[k] + if has_space { 2 } else { 1 }
+    spans.sizes[k] = right.offsets[k] - spans.starts[k]
   }
 
   with_more_space = masks.bitmask_x64(k => min(firsts[k], right.before[k]) <= ' ') & spans.used()
@@ -220,7 +218,6 @@ fn Spans.trim(
   right: Shorts,
   edit firsts: Shorts,
 ) {
-  hint.no_inline()
   each_of(chosen, k => {
     (start, end) = trim(window, Int(left[k]) + 1, right[k])
     (@starts[k], @sizes[k], firsts[k]) = (u16(start), u16(end - start), window[start])
@@ -234,9 +231,6 @@ pub inline fn trim(text: [u8], from: Size, to: Size) -> (Size, Size) {
 }
 
 fn trim_any(text: [u8], from: Size, to: Size) -> (Size, Size) {
-  hint.no_inline()
-  var start = from, end = to
-  while start < end and marks.is_space(text[start]) { start += 1 }
-  while start < end and marks.is_space(text[end - 1]) { end -= 1 }
-  (start, end)
+  rest = text[from..to].trim_start()
+  (to - rest.size, to - rest.size + rest.trim_end().size)
 }

@@ -179,7 +179,7 @@ pub simd fn LaneDraws.below(edit self, radixes: [u8; lanes]) -> [u8; lanes] {
     @used[k] = (if is_spent { 1 } else { @used[k] & 0xffff_ffff }) * radixes[k]
   }
 
-  for k in 0..lanes { narrow[k] = u8.wrap(drawn[k]) }
+  for k in 0..lanes { narrow[k] = u8(drawn[k]) }
   narrow
 }
 

@@ -1,6 +1,5 @@
 // Splits texts into words, and gives each its alias. Most words come up again and again, so one
 // core's recent aliases are kept in a hash table. The other words wait until they can fill a sheet.
-import arrays
 import masks
 import ./aliases
 import ./cells { LaneCount, Shorts, Spans, Words, lanes }
@@ -27,7 +26,7 @@ type Slot = u16 where it < 1 << slot_bits
 type Spelling { low: u64 = 0, high: u64 = 0 }
 
 // By a word's size, the bytes that belong to it.
-const spelling_masks: [Spelling; max_spelling + 1] = arrays.filled_by(size => {
+const spelling_masks: List<Spelling> = List.filled_by(max_spelling + 1, size => {
   bytes = List.filled_by(max_spelling, at => if at < size { u8(0xff) } else { 0 })
   Spelling { low: bytes.load_le64(0), high: bytes.load_le64(8) }
 })

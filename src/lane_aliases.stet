@@ -1,5 +1,4 @@
 // What `aliases` does to one word, for all the words on a sheet.
-import arrays
 import ./aliases
 import ./cells { lanes }
 import ./cipher { Key, LaneDraws }
@@ -10,7 +9,9 @@ import ./sheet { Row, Sheet }
 type Choices { count: u8, letters: [u8; 32] }
 
 fn Choices.of(list: Str) -> Choices {
-  Choices { count: u8(list.size), letters: arrays.filled_by(n => list[n % list.size]) }
+  var letters = [list[0]; 32]
+  letters[..list.size].copy_from(list)
+  Choices { count: u8(list.size), letters }
 }
 
 const vowels = Choices.of(aliases.vowels)
@@ -65,8 +66,8 @@ pub simd fn write(key: Key, edit words: Sheet) {
       context = context_of(previous[k], next_radix[k], odds[k], luck[k])
       letter = context.choose(choices => choices.letters[drawn[k] & 31])
       is_letter = row.radix[k] == 26
-      digit = if row.radix[k] == 10 { drawn[k] +% lowest_digit } else { 0 }
-      row.digit[k] = if is_letter { letter -% 'a' } else { digit }
+      digit = if row.radix[k] == 10 { drawn[k] + lowest_digit } else { 0 }
+      row.digit[k] = if is_letter { letter - 'a' } else { digit }
       before_previous[k] = if is_letter { previous[k] } else { before_previous[k] }
       previous[k] = if is_letter { letter } else { previous[k] }
     }

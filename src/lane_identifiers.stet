@@ -49,7 +49,7 @@ inline fn find_tails(edit values: Sheet) -> Row {
       skipped = if is_leading { min(row.digit[k], 1) } else { 0 }
       radix = if is_leading { 1 + 8 * skipped } else { row.radix[k] }
       (row.first[k], row.radix[k], row.digit[k]) =
-        (row.first[k] +% skipped, radix, row.digit[k] -% skipped)
+        (row.first[k] + skipped, radix, row.digit[k] - skipped)
 
       is_symbol = radix > 1
       needed = weight(radix)
@@ -72,8 +72,8 @@ inline fn to_pairs(values: Sheet, tails: Row) -> Pairs {
     dealt = masks.bitmask_x64(k => (row.radix[k] > 1) & (u8(at) < tails[k]))
     if dealt == 0 { continue }
     for k in 0..lanes {
-      number = right[k] *% u32(row.radix[k]) +% u32(row.digit[k])
-      radix = right_radix[k] *% u32(row.radix[k])
+      number = right[k] * u32(row.radix[k]) + u32(row.digit[k])
+      radix = right_radix[k] * u32(row.radix[k])
       is_dealt = cells.has(dealt, k)
       right[k] = if is_dealt { left[k] } else { right[k] }
       right_radix[k] = if is_dealt { left_radix[k] } else { right_radix[k] }
@@ -136,9 +136,11 @@ pub simd fn digest(key: Key, salt: u64, values: Sheet, starts: Row) -> Words {
           & (word_radix[k] > if radix == 10 { u64.max_value() / 10 } else { u64.max_value() / 26 })
         full[k] = if is_full { word[k] } else { full[k] }
         full_radix[k] = if is_full { word_radix[k] } else { full_radix[k] }
-        scale = if is_full { 1 } else { word_radix[k] }
-        word[k] = (if is_full { 0 } else { word[k] }) +% scale *% u64(digits[k])
-        word_radix[k] = scale *% radix
+
+        // These only wrap in the lanes that are full, which start a new word instead.
+        (sum, product) = (word[k] +% word_radix[k] *% u64(digits[k]), word_radix[k] *% radix)
+        word[k] = if is_full { digits[k] } else { sum }
+        word_radix[k] = if is_full { radix } else { product }
       }
     }
 

@@ -3,7 +3,6 @@
 // Vector comparisons turn each block of 64 bytes into masks, with one bit for each byte. Arithmetic
 // on the masks then works out which bytes are escaped and which are quoted. That's done for a whole
 // stretch of blocks at once, with a block in each lane.
-import arrays
 import masks
 
 const block_size = 64
@@ -63,7 +62,7 @@ const punctuation_set = ByteSet.of("(),;")
 const escapable_set = ByteSet.of(`'\nrt`)
 
 fn ByteSet.of(members: [u8]) -> ByteSet {
-  var by_low_bits: [u8; 64] = arrays.filled_by(low_bits => u8(low_bits ^ 1))
+  var by_low_bits = [members[0]; 64]
   for member in members { by_low_bits[member & 63] = member }
   ByteSet { by_low_bits }
 }
@@ -125,7 +124,14 @@ inline fn blocks_where(is_chosen: fn(masks.Lane32) -> Bool) -> u32 {
 // Returns a bit for each block that gets a carry, and then one for the next stretch. A block either
 // starts a carry whatever it gets, passes on what it gets, or does neither.
 inline fn ripple(starts: u32, passes_on: u32, carry: u64) -> u64 {
-  (((u64(starts) << 1) | carry) +% u64(passes_on)) ^ u64(passes_on)
+  require carry <= 1, starts & passes_on == 0
+
+  claim bit(result, 0) == (carry == 1) by bits
+  claim every b in 0..blocks {
+    bit(result, b + 1) == (bit(starts, b) or (bit(passes_on, b) and bit(result, b)))
+  } by bits
+
+  (((u64(starts) << 1) | carry) + u64(passes_on)) ^ u64(passes_on)
 }
 
 inline fn Kinds.read(edit self, stretch: [u8]) {

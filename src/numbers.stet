@@ -18,12 +18,16 @@ pub type Numbers {
 pub simd fn Numbers.read(window: [u8], values: Cells, places: u16) -> Numbers {
   require places < max_digits
 
+  // An empty decimal's count wraps around, which makes it too long.
   var spans = values.spans, counts: Shorts = [0; lanes]
   for k in 0..lanes {
     sign = u16(cells.has(values.negatives, k))
-    spans.starts[k] +%= sign
-    spans.sizes[k] -%= sign
-    counts[k] = spans.sizes[k] -% u16(places > 0)
+    spans.starts[k] += sign
+    spans.sizes[k] -= sign
+  }
+
+  for k in 0..lanes {
+    counts[k] = values.spans.sizes[k] -% u16(cells.has(values.negatives, k)) -% u16(places > 0)
   }
 
   var valid =
@@ -66,21 +70,21 @@ pub simd fn Numbers.substitute(self, edit tables: RoundTables, edit window: [u8]
 
   // Each pair of digits has one from each half. A lane with no digits has a count of 0.
   var pairs = cells.quarters(significant), left: Shorts = [0; lanes], right: Shorts = [0; lanes]
-  for k in 0..lanes { counts[k] = u16.wrap(zero_bits[k]) }
+  for k in 0..lanes { counts[k] = u16(zero_bits[k]) }
   for k in 0..lanes {
-    counts[k] = if pairs[0][k] == 0 { 0 } else { @counts[k] -% (counts[k] >> 3) }
+    counts[k] = if pairs[0][k] == 0 { 0 } else { @counts[k] - (counts[k] >> 3) }
   }
 
   for n in 1..4 {
     for k in 0..lanes {
-      left[k] = 10 *% left[k] +% (pairs[4 - n][k] & 0xff)
-      right[k] = 10 *% right[k] +% (pairs[4 - n][k] >> 8)
+      left[k] = 10 * left[k] + (pairs[4 - n][k] & 0xff)
+      right[k] = 10 * right[k] + (pairs[4 - n][k] >> 8)
     }
   }
 
   for k in 0..lanes {
-    left[k] = 9 *% left[k] +% (pairs[0][k] & 0xff).saturating_sub(1)
-    right[k] = 10 *% right[k] +% (pairs[0][k] >> 8)
+    left[k] = 9 * left[k] + (pairs[0][k] & 0xff).saturating_sub(1)
+    right[k] = 10 * right[k] + (pairs[0][k] >> 8)
   }
 
   tables.permute(counts, edit left, edit right)

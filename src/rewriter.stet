@@ -99,6 +99,7 @@ fn Rewriter.rewrite_table(edit self, edit batch: Batch, runs: [Int]) {
   plan = batch.runs[runs[0]].plan
   salts = plan.rules.map(rule => salt_of(@key, rule.action))
   var opening_marks = List<Int>()
+  opening_marks.reserve(runs.sum(index => batch.runs[index].row_count))
   for index in runs { batch.runs[index].add_opening_marks(edit opening_marks) }
 
   marks = batch.scan.marks[..]

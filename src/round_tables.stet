@@ -2,7 +2,6 @@
 //
 // Half of a number of up to eight digits has at most 10,000 values, so every offset that a round
 // can add fits in a small table. Looking them up is about four times as fast as hashing.
-import arrays
 import ./cells { Shorts, lanes }
 import ./cipher { Key }
 import ./identifiers
@@ -15,8 +14,13 @@ const right_radixes: [u16; 16] = [1, 1, 10, 10, 100, 100, 1000, 1000, 10_000, 0,
 
 // Where a count's part of each table begins. It has an offset for each right half, which is added
 // to the left, and then one for each left half.
-const starts: [u16; 16] =
-  arrays.filled_by(n => u16(left_radixes[..n].sum() + right_radixes[..n].sum()))
+const starts: [u16; 16] = part_starts()
+
+fn part_starts() -> [u16; 16] {
+  var found = [u16(0); 16]
+  for n in 0..=max_digits { found[n + 1] = found[n] + left_radixes[n] + right_radixes[n] }
+  found
+}
 
 // Each table has two rounds' offsets. They're filled for counts of digits below `filled`.
 pub type RoundTables {
@@ -62,9 +66,9 @@ pub simd fn RoundTables.permute(edit self, digits: Shorts, edit left: Shorts, ed
   while @filled <= longest { @fill_next() }
   var indexes: Shorts = [0; lanes]
   for table in @tables {
-    for k in 0..lanes { indexes[k] = start[k] +% right[k] }
+    for k in 0..lanes { indexes[k] = start[k] + right[k] }
     add_offsets(table, indexes, left_radix, edit left)
-    for k in 0..lanes { indexes[k] = start[k] +% right_radix[k] +% left[k] }
+    for k in 0..lanes { indexes[k] = start[k] + right_radix[k] + left[k] }
     add_offsets(table, indexes, right_radix, edit right)
   }
 }
@@ -74,6 +78,6 @@ inline fn add_offsets(table: [u16], indexes: Shorts, radix: Shorts, edit half: S
 
   // If the sum is below the radix, subtracting that wraps around to a larger number.
   for k in 0..lanes {
-    half[k] = min(half[k] +% offsets[k], half[k] +% offsets[k] -% radix[k])
+    half[k] = min(half[k] + offsets[k], half[k] + offsets[k] -% radix[k])
   }
 }

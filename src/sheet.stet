@@ -68,7 +68,7 @@ simd fn Sheet.classify(edit self, sizes: Row) {
       (as_digit, as_letter) = (byte -% '0', (byte | 0x20) -% 'a')
       row.radix[k] = if as_digit < 10 { 10 } else if as_letter < 26 { 26 } else { 1 }
       row.digit[k] = if as_digit < 10 { as_digit } else if as_letter < 26 { as_letter } else { 0 }
-      row.first[k] = row.bytes[k] -% row.digit[k]
+      row.first[k] = row.bytes[k] - row.digit[k]
     }
   }
 
@@ -82,7 +82,7 @@ simd fn Sheet.changes(self, start: Int) -> Words {
   for n in 0..8 {
     changed = if start + n < @width { @held } else { 0 }
     for k in 0..lanes {
-      change = @rows[start + n].bytes[k] ^ (@rows[start + n].first[k] +% @rows[start + n].digit[k])
+      change = @rows[start + n].bytes[k] ^ (@rows[start + n].first[k] + @rows[start + n].digit[k])
       bytes[n][k] = if cells.has(changed, k) { change } else { 0 }
     }
   }

@@ -20,10 +20,8 @@ pub data Run {
 pub inline fn Run.opening_mark(self, row: Int) -> Int { @first_mark + row * (@plan.rules.size + 2) }
 
 pub fn Run.add_opening_marks(self, edit opening_marks: List<Int>) {
-  opening_marks.reserve(@row_count)
-  for mark in @first_mark..@opening_mark(@row_count) by @plan.rules.size + 2 {
-    opening_marks.push(mark)
-  }
+  (first, marks_per_row) = (@first_mark, @plan.rules.size + 2)
+  for row in 0..@row_count { opening_marks.push(first + row * marks_per_row) }
 }
 
 // The scan may go on past the end of the text.
