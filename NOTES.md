@@ -22,3 +22,4 @@
 - Substitutes don't preserve order, sums, check digits or an e-mail address's domain. Two dates in one year may swap order.
 - A character beyond ASCII is replaced from its own range of Unicode. Outside ASCII, Latin-1 and basic Greek and Cyrillic its case may change, and a rare script's range also has other scripts and unassigned characters.
 - Only the first faulty row or statement is reported, by its line. A bad value also gets its column and its row's number in the table.
+- A run that stops at a bad value may also leave out the last 128 KB or so before it. At any other fault in the dump, all the rows before it have been written.

@@ -54,13 +54,33 @@ instead, if it allows `NULL`.
 
 ## How it works
 
-`marks` uses SIMD masks to find the punctuation that's outside quotes. `splitter` follows the
-statements from mark to mark, and cuts batches of whole rows. `rewriter` checks and rewrites
-batches on all cores, and puts their substitutes through `cipher`, a Feistel network, 32 at a time.
+`pieces` divides the input where a row seems to end, and each core takes a piece. `marks` uses SIMD
+masks to find its punctuation that's outside quotes. The cores then take turns with `splitter`, which
+follows the statements in order and mends any wrong guess. `rewriter` checks and rewrites the rows in
+place, 64 values of a column at a time. Substitutes come from `cipher`, a Feistel network.
 
-On four cores, a 1 GB dump like the demo's takes about 2.3 seconds and under 35 MB, or 0.7 seconds
-if every column is kept. Memory grows with the definitions and the longest row, but not with the
-number of rows.
+| Values | Fast code | Plain code, which defines the answer and takes the rest |
+|-|-|-|
+| Numbers of up to eight digits | `numbers`, with the cipher's rounds in `round_tables` | `identifiers` |
+| Other ASCII values of up to 64 bytes | `lane_identifiers`, on a `sheet` | `identifiers` |
+| Dates | `calendar`, which remembers each day | `dates` |
+| Aliases, in values of up to 63 bytes | `dictionary`, which remembers words, and `lane_aliases` | `aliases` |
+
+## Speed
+
+bench/ makes a credit union's dump of 2.4 GB and 23 million rows, and has its policy. These times
+are for four cores with AVX-512, with the output discarded. They vary by a third with the host's load.
+
+| Input | Time | Memory |
+|-|-|-|
+| A file | 0.8 s | 14 MB |
+| A pipe, which by itself takes 1.1 s | 1.6 s | 11 MB |
+| A file, with every column kept | 0.35 s | 6 MB |
+
+With only AVX2, the file takes about 1.7 times as long. Values that only the plain code takes go at
+about 0.4 GB a second. On four cores or more, one is left free for the program that writes the pipe.
+Memory grows with the definitions, the longest row and the number of cores, but not with the number
+of rows.
 
 ## What's proved and what's tested
 
@@ -71,14 +91,17 @@ Proved:
   link its target's action and group.
 - The plain version of the cipher never maps two pairs of numbers to one, or leaves their ranges.
 - Given a block's backslashes and quotes, the mask arithmetic finds exactly the bytes that are
-  escaped and those that are quoted.
+  escaped and those that are quoted. Joining the blocks up is only tested, apart from the addition
+  that passes their carries on.
 
 Only tested:
 - That policies and definitions are read correctly, and that rows are rewritten as their plan says.
-- That the SIMD cipher agrees with the plain one, and that no collision arises in turning values into
-  pairs and back. The tests include every number from 1 to 999,999, and every day of six years.
+- That the SIMD cipher and all the fast code above agree with the plain code, whichever core gets
+  ahead and wherever the pieces end.
+- That no collision arises in turning values into pairs and back. The tests include every number
+  from 1 to 999,999, and every day of six years.
 - That the output is a plain parser's, and loads with the same row counts and links, and that the
   two refuse the same damaged dumps. The plain parser gets each made-up value from the program's
-  own code, one value at a time.
+  plain code, one value at a time.
 
 Each row's punctuation and each value's type are checked on every run.
