@@ -2,7 +2,7 @@ import random
 import ./columns { test_key }
 
 fn plain_alias(original: Str) -> Text? {
-  if original.size > 63 { return none }
+  if original.trim().size > 63 { return none }  // A cell leaves out the spaces around it.
   var value = copy original.bytes
   aliases.write(test_key, edit value)
   value.into_text_lossy()
@@ -37,3 +37,7 @@ test "a word isn't taken for a longer or a shorter one that begins the same way"
 }
 
 test "every lane can be full of words" { check(List.filled_by(lanes, _ => "a ".repeat(31) + "b")) }
+
+test "spaces around a value don't count toward its size" {
+  check(["x".repeat(63) + " ", " " + "x".repeat(63), " " + "x".repeat(64)])
+}
