@@ -241,3 +241,119 @@ test "two tables whose rows take turns match the plain parser's" {
   sample.dump.extend("END;")
   expect sample.disguise(sample.dump.size + 1) == sample.plain_disguise()
 }
+
+// The rest of these tests try each place where fast code hands a value over to plainer code.
+
+// A table with a column of this kind for each action. All the columns have the same values.
+fn table_of(kind: Str, actions: [Text], values: [Text]) -> Sample {
+  definitions = List.filled_by(actions.size, n => "c{n} {kind}")
+  rows = values.map(value => "({actions.map(_ => value).join(", ")})")
+  Sample {
+    dump: concat(["TABLE t (", definitions.join(", "), "); ROWS t ", rows.join(",\n"), "; END;"]),
+    actions: Map.of_pairs(List.filled_by(actions.size, n => ("t.c{n}", actions[n]))),
+  }
+}
+
+// The sample's values have to be ones that don't stay the same by chance.
+fn Sample.check_nothing_gets_out(self, step: Int) {
+  output = @disguise(step) else panic("the sample is well formed")
+  (before, after) = (plain.parse(@dump), plain.parse(output))
+  for index, column in before.columns {
+    for row, value in column.values { expect after.columns[index].values[row] != value }
+  }
+
+  expect output == before.disguise(@actions, make_up).bytes
+}
+
+fn groups(count: Int) -> List<Text> { List.filled_by(count, n => "substitute g{n}") }
+
+test "a group that finds no room on the shelf is still disguised" {
+  (kind, front) = each(("INT", "481516"), ("DECIMAL 2", "-4815."), ("DATE", "1984-05-"))
+  values = List.filled_by(10, n => "{front}{10 + n}")
+  table_of(kind, groups(shelf.capacity + 2), values).check_nothing_gets_out(step: 9999)
+}
+
+test "a group that takes another's place on the shelf gets its own substitutes" {
+  (kind, value) = each(("INT", "4815"), ("DATE", "1984-05-06"))
+  var sample = table_of(kind, groups(shelf.capacity), List.filled(min_lanes, value))
+  (heading, some(rows)) = sample.dump.utf8_lossy().cut(';') else panic("there's a definition")
+
+  // Each batch has enough of u's rows for the lanes. By the time t is back, its tables have gone.
+  statement = "ROWS u {"({value}),".repeat(min_lanes)}({value});".pad_end(sample.dump.size)
+  idle_spell = statement.repeat(shelf.max_idle_batches + 4)
+  sample.dump =
+    concat(["{heading};", rows.trim_suffix("END;"), "TABLE u (a {kind});", idle_spell, rows])
+  sample.actions["u.a"] = "substitute late"
+  sample.check_nothing_gets_out(step: statement.size)
+}
+
+// A value that the fastest code takes, and one that it hands over. A # stands for two digits.
+table Handover      | kind: Str   | usual: Str         | unusual: Str {
+  nine_digits       | "INT"       | "481516#"          | "-4815162#"
+  nine_with_a_point | "DECIMAL 2" | "4815.#"           | "4815162.#"
+  seven_places      | "DECIMAL 7" | "4.81516#"         | "48.15162#"
+  eight_places      | "DECIMAL 8" | "4.815162#"        | "-0.815162#"
+  leap_day          | "DATE"      | "19#-03-01"        | "1984-02-29"
+  accented_text     | "TEXT"      | "'Jose #'"         | "'José #'"
+  curly_apostrophe  | "TEXT"      | "'O-Hara #'"       | "'O’Hara#'"
+  long_word         | "TEXT"      | "'Wolfeschlegel#'" | "'Wolfeschlegels#'"
+}
+
+// Of the first 64 rows, one, a few, just enough for the lanes, or all are unusual. They include the
+// last lane. Three more rows are too few for the lanes.
+fn check_mixed_column(kind: Str, usual: Str, unusual: Str) {
+  unusual_count = each(1, min_lanes - 1, min_lanes, lanes)
+  values = List.filled_by(lanes + 3, row => {
+    pattern = if (row + 1) * 9 % lanes < unusual_count { unusual } else { usual }
+    pattern.replace("#", "{10 + row}")
+  })
+
+  actions: List<Text> = ["substitute x", if kind == "TEXT" { "alias" } else { "blank" }]
+  table_of(kind, actions, values).check_nothing_gets_out(step: 99_999)
+}
+
+test "unusual values among usual ones are disguised, however many there are" {
+  handover = each(Handover.all)
+  check_mixed_column(handover.kind, handover.usual, handover.unusual)
+}
+
+test "values that are just too long for the lanes are disguised" {
+  (kind, quote, size) = each(("INT", "", 64), ("TEXT", "'", 64), ("TEXT", "'", 61))
+  digits = "#" + "7".repeat(size - 2)
+  check_mixed_column(kind, "{quote}{digits}{quote}", "{quote}{digits}7{quote}")
+}
+
+test "a bad value is refused whichever code meets it, and whatever its action" {
+  (kind, usual, bad) = each(
+    ("INT", "7", "NULL"),
+    ("INT", "7", "07"),
+    ("INT", "4815162342", "04815162342"),
+    ("DECIMAL 8", "4.81516234", "4.8151623"),
+    ("DATE", "1984-05-06", "NULL"),
+    ("DATE", "1984-02-29", "1985-02-29"),
+    ("TEXT", "'Ann'", "NULL"),
+    ("TEXT NULL", "NULL", "Nell"),
+  )
+
+  var values: List<Text> = List.filled(min_lanes + 1, usual)
+  actions: List<Text> = [each("keep", "blank", "substitute x")]
+  expect table_of(kind, actions, values).disguise(999) is not none
+  values[min_lanes] = bad
+  expect table_of(kind, actions, values).disguise(999) is none
+}
+
+test "blanks leave nothing behind, however much is kept between them" {
+  (kind, value) = each(
+    ("TEXT", "'{"secret ".repeat(9)}'"),
+    ("DECIMAL 6", "48151623424815162342.481516"),
+    ("DECIMAL 7", "48151623424815162342.4815162"),
+  )
+
+  rows = List.filled_by(40, n => "({value},'{"k".repeat(100 + n)}',7)")
+  sample = Sample {
+    dump: concat(["TABLE t (a {kind}, b TEXT, c INT NULL); ROWS t ", rows.join(","), "; END;"]),
+    actions: Map.of_pairs([("t.a", "blank"), ("t.b", "keep"), ("t.c", "blank")]),
+  }
+
+  expect sample.disguise(sample.dump.size + 1) == (sample.plain_disguise() else [])
+}

@@ -2,10 +2,10 @@
 //
 // There's room for only so many, so that a dump with a great many groups doesn't take a great deal
 // of memory. A group without a table is just slower.
-const capacity = 8
+pub const capacity = 8
 
 // A table is dropped when this many batches in a row haven't used it.
-const max_idle_batches = 32
+pub const max_idle_batches = 32
 
 pub type Shelf<T> { entries: List<Entry<T>> = [] }
 
