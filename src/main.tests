@@ -132,3 +132,29 @@ test "the demo's disguise stays the same" with scenarios {
       == CommandResult { stdout: demo_disguised, stderr: "members: 3 rows\naccounts: 3 rows\n" }
   })
 }
+
+// Nor may these change. test/pinned.py has every character, but only as a digest.
+test "each script's substitutes and aliases stay the same" with scenarios {
+  pinned = [
+    ("José Núñez", "Lfpí Fÿäqs", "Mosê Rþåot"),
+    ("Łukasz", "Ķidosh", "Šadera"),
+    ("Nguyễn", "RkddṠp", "MobeḼd"),
+    ("Σοφία", "Χτύηξ", "Ϋππωϊ"),
+    ("иванов", "ащњнэѐ", "эщбтга"),
+    ("さくら", "べぴり", "ぁばば"),
+    ("サトウ", "イグパ", "ワスミ"),
+    ("李明", "燠僬", "餸堠"),
+    ("김민준", "큢돗뮿", "뛝쏸쐧"),
+    ("🙂", "🎆", "🕜"),
+    ("00742-a", "00154-o", "84440-m"),
+  ]
+
+  heading = "TABLE t (a TEXT, b TEXT); ROWS t"
+  with_tool(
+    () => for (original, substitute, alias) in pinned {
+      dump = "{heading} ('{original}', '{original}'); END;"
+      expect disguise("t.a substitute x\nt.b alias", dump).stdout
+        == "{heading} ('{substitute}', '{alias}'); END;"
+    }
+  )
+}
