@@ -1,8 +1,10 @@
 // A keyed permutation of pairs of numbers in any two ranges, which is what keeps substitutes from
 // colliding. It's a Feistel network with ten rounds, like FF1, with SipHash-1-3 in place of AES.
+part proofs/cipher
+
 import sha256
 import siphash
-import ./cells { LaneCount, Words, lanes }
+import ./cells { Lane, LaneCount, Words, lanes }
 
 pub const rounds = 10
 
@@ -20,6 +22,11 @@ pub fn Key.new(passphrase: [u8]) -> Key {
 
 pub fn Key.hash(self, tweak: u64, message: [u8]) -> u64 {
   siphash.siphash13(@bytes, tweak, message)
+}
+
+// The hash that a round takes, in a form that can go in a lane.
+inline fn Key.hash_half(self, tweak: u64, round: u8, half: u32) -> u64 {
+  SipState.new(self).absorb(tweak).absorb(round_suffix(round) | u64(half)).finish()
 }
 
 // A stream of numbers that only the key and a seed decide.
@@ -44,8 +51,7 @@ fn round_offset(key: Key, tweak: u64, round: u8, half: u32, radix: u32) -> u32 {
   require radix > 0
   claim result < radix
 
-  [a, b, c, d] = half.le_bytes()
-  u32(key.hash(tweak, [a, b, c, d, round]).mul_high(radix))
+  u32(key.hash_half(tweak, round, half).mul_high(radix))
 }
 
 fn one_round(key: Key, pair: Pair, round: u8) -> Pair {
@@ -59,7 +65,8 @@ fn one_round(key: Key, pair: Pair, round: u8) -> Pair {
   }
 }
 
-// This defines the permutation. The program runs `Pairs.permute`, which has to agree with it.
+// This defines the permutation. The program runs `Pairs.permute` and `RoundTables.permute`, which
+// are proved to agree with it.
 pub fn permute(key: Key, pair: Pair, round_count: u8 = rounds) -> Pair {
   // Only the numbers change. Each round swaps their ranges, so an even number restores them.
   claim result.tweak == pair.tweak
@@ -120,8 +127,10 @@ inline fn SipState.finish(self) -> u64 {
   mixed.v0 ^ mixed.v1 ^ mixed.v2 ^ mixed.v3
 }
 
-// The same as `hash.mul_high(radix)`, from the 32-bit products that vectors have.
+// This uses only the 32-bit products that vectors have.
 inline fn scale(hash: u64, radix: u32) -> u64 {
+  claim result == hash.mul_high(radix)
+
   ((hash >> 32) * u64(radix) + (((hash & 0xffff_ffff) * u64(radix)) >> 32)) >> 32
 }
 
@@ -130,6 +139,10 @@ inline fn round_suffix(round: u8) -> u64 { (u64(13) << 56) | (u64(round) << 32) 
 
 // Fills a table with a round's offset for each half.
 pub simd fn list_offsets(key: Key, tweak: u64, round: u8, radix: u16, edit table: [u16]) {
+  claim every half in 0..min(table.size, 1 << 32) {
+    table[half] == offset_for(key, tweak, round, u32(half), radix)
+  }
+
   state = SipState.new(key).absorb(tweak)
   for half, edit offset in table {
     offset = u16(scale(state.absorb(round_suffix(round) | u64(half)).finish(), radix))
@@ -192,57 +205,181 @@ pub data Pairs {
   tweak: Words = [0; lanes],
 }
 
-// Permutes at least the first `count` pairs. SipHash's first word is the tweak in every round, so
-// it's only absorbed once, along with the steps of the next mix that don't depend on the second.
+// This is none if the lane's numbers are out of their ranges.
+pub spec fn Pairs.lane(self, k: Lane) -> Pair? {
+  if @left[k] >= @left_radix[k] or @right[k] >= @right_radix[k] { return none }
+  Pair {
+    left: @left[k],
+    left_radix: @left_radix[k],
+    right: @right[k],
+    right_radix: @right_radix[k],
+    tweak: @tweak[k],
+  }
+}
+
+// Permutes at least the first `count` pairs.
 pub simd fn Pairs.permute(edit self, key: Key, count: LaneCount) {
-  keyed = SipState.new(key)
-  var v0: Words = [0; lanes], v1: Words = [0; lanes], v2: Words = [0; lanes], v3: Words = [0; lanes]
+  // Each lane gets the plain permutation's answer.
+  claim every k in 0..count {
+    if (old self).lane(k) is some(pair) { @lane(k) == permute(key, pair) }
+  }
+
   var halves = [[u64(0); lanes]; 2], radixes = [[u64(0); lanes]; 2]
   for k in 0..lanes {
     (halves[0][k], radixes[0][k]) = (@left[k], @left_radix[k])
     (halves[1][k], radixes[1][k]) = (@right[k], @right_radix[k])
   }
 
-  for k in 0..lanes {
-    state = keyed.absorb(@tweak[k]).begin_mix()
-    (v0[k], v1[k], v2[k], v3[k]) = (state.v0, state.v1, state.v2, state.v3)
+  prove every k in 0..lanes {
+    radixes[0][k] == @left_radix[k] and radixes[1][k] == @right_radix[k]
   }
 
+  prove every k in 0..lanes { halves[0][k] == @left[k] and halves[1][k] == @right[k] }
+  states = SipStates.new(key, @tweak)
   used = (count + 7) / 8 * 8
   for round in 0..rounds {
-    side = round % 2
-    suffix = round_suffix(u8(round))
-    for k in 0..used {
-      state = SipState { v0: v0[k], v1: v1[k], v2: v2[k], v3: v3[k] }
-      hash = state.end_absorbing(suffix | halves[1 - side][k]).finish()
-      halves[side][k] =
-        add_modulo(halves[side][k], scale(hash, u32.wrap(radixes[side][k])), radixes[side][k])
+    invariant every k in 0..count {
+      if @lane(k) is some(pair) {
+        halves_after(key, pair, round) == (Int(halves[0][k]), Int(halves[1][k]))
+      }
+    }
+
+    spec before = halves
+    states.run_round(u8(round), used, radixes, edit halves)
+    prove every k in 0..count {
+      if @lane(k) is some(pair) {
+        halves_after(key, pair, round + 1) == (Int(halves[0][k]), Int(halves[1][k]))
+      }
+    } by {
+      if @lane(k) is some(each) {
+        lane_round_matches(key, each, u8(round), before[0][k], before[1][k])
+      }
+
+      cases round % 2 == 0
     }
   }
 
+  spec original = self
   for k in 0..lanes {
     (@left[k], @right[k]) = (u32(halves[0][k]), u32(halves[1][k]))
   }
+
+  prove every k in 0..lanes { @left[k] == halves[0][k] and @right[k] == halves[1][k] }
+  prove every k in 0..count {
+    if original.lane(k) is some(pair) { @lane(k) == permute(key, pair) }
+  } by {
+    if original.lane(k) is some(each) { unfold halves_after(key, each, rounds) }
+  }
+}
+
+type SipStates { v0: Words, v1: Words, v2: Words, v3: Words }
+
+inline fn SipStates.lane(self, k: Lane) -> SipState {
+  SipState { v0: @v0[k], v1: @v1[k], v2: @v2[k], v3: @v3[k] }
+}
+
+inline fn SipStates.new(key: Key, tweaks: Words) -> SipStates {
+  claim every k in 0..lanes { result.lane(k) == tweaked(key, tweaks[k]) }
+
+  keyed = SipState.new(key)
+  var all = SipStates { v0: [0; lanes], v1: [0; lanes], v2: [0; lanes], v3: [0; lanes] }
+  for k in 0..lanes {
+    invariant every j in 0..k { all.lane(j) == tweaked(key, tweaks[j]) }
+
+    state = keyed.absorb(tweaks[k]).begin_mix()
+    prove state == tweaked(key, tweaks[k]) by { unfold tweaked(key, tweaks[k]) }
+    (all.v0[k], all.v1[k], all.v2[k], all.v3[k]) = (state.v0, state.v1, state.v2, state.v3)
+  }
+
+  all
+}
+
+inline fn SipStates.run_round(
+  self,
+  round: u8,
+  used: LaneCount,
+  radixes: [Words; 2],
+  edit halves: [Words; 2],
+) {
+  spec moved = round % 2
+  claim halves[1 - moved] == (old halves)[1 - moved]
+  claim every k in 0..used {
+    halves[moved][k] == lane_shift(
+      @lane(k),
+      round,
+      (old halves)[moved][k],
+      (old halves)[1 - moved][k],
+      radixes[moved][k],
+    )
+  }
+
+  side = round % 2
+  for k in 0..used {
+    invariant halves[1 - side] == (old halves)[1 - side]
+    invariant every j in k..lanes { halves[side][j] == (old halves)[side][j] }
+    invariant every j in 0..k {
+      halves[side][j] == lane_shift(
+        @lane(j),
+        round,
+        (old halves)[side][j],
+        (old halves)[1 - side][j],
+        radixes[side][j],
+      )
+    }
+
+    halves[side][k] = @lane(k).shift(round, halves[side][k], halves[1 - side][k], radixes[side][k])
+  }
+}
+
+inline fn SipState.shift(self, round: u8, half: u64, other: u64, radix: u64) -> u64 {
+  claim result == lane_shift(self, round, half, other, radix)
+
+  hash = @end_absorbing(round_suffix(round) | other).finish()
+  add_modulo(half, scale(hash, u32.wrap(radix)), radix)
 }
 
 // If the sum is below the radix, subtracting that wraps around to a larger number.
-inline fn add_modulo(a: u64, b: u64, radix: u64) -> u64 { min(a +% b, a +% b -% radix) }
+inline fn add_modulo(a: u64, b: u64, radix: u64) -> u64 {
+  claim if a < radix and b < radix and radix <= u32.max_value() {
+    result == if a + b >= radix { a + b - radix } else { a + b }
+  }
+
+  min(a +% b, a +% b -% radix)
+}
 
 pub fn permute_all(key: Key, edit pairs: [Pair]) {
-  tested claim pairs == (old pairs).map(pair => permute(key, pair))
+  claim pairs == (old pairs).map(pair => permute(key, pair))
+  claim every n, pair in pairs { pair == permute(key, (old pairs)[n]) }
 
   var side_by_side = Pairs {}
   for start in 0..pairs.size by lanes {
-    edit group = pairs[start..min(start + lanes, pairs.size)]
-    for k, pair in group {
-      (side_by_side.left[k], side_by_side.left_radix[k]) = (pair.left, pair.left_radix)
-      (side_by_side.right[k], side_by_side.right_radix[k]) = (pair.right, pair.right_radix)
-      side_by_side.tweak[k] = pair.tweak
+    invariant every n, pair in pairs {
+      pair == if n < start { permute(key, (old pairs)[n]) } else { (old pairs)[n] }
     }
 
-    side_by_side.permute(key, group.size)
-    for k, edit pair in group {
-      pair = Pair { ..pair, left: side_by_side.left[k], right: side_by_side.right[k] }
+    side_by_side.permute_group(key, edit pairs[start..min(start + lanes, pairs.size)])
+  }
+}
+
+inline fn Pairs.permute_group(edit self, key: Key, edit group: [Pair]) {
+  require 1 <= group.size <= lanes
+  claim every k, pair in group { pair == permute(key, (old group)[k]) }
+
+  for k, pair in group {
+    invariant every j in 0..k { @lane(j) == group[j] }
+
+    (@left[k], @left_radix[k]) = (pair.left, pair.left_radix)
+    (@right[k], @right_radix[k]) = (pair.right, pair.right_radix)
+    @tweak[k] = pair.tweak
+  }
+
+  @permute(key, group.size)
+  prove every k, pair in group { @lane(k) == permute(key, pair) }
+  for k, edit pair in group {
+    invariant every j in 0..group.size {
+      group[j] == if j < k { permute(key, (old group)[j]) } else { (old group)[j] }
     }
+
+    pair = Pair { ..pair, left: @left[k], right: @right[k] }
   }
 }

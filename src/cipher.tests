@@ -32,3 +32,9 @@ test "every lane agrees with the plain permutation, up to the largest radix" (ke
   permute_all(key, edit pairs)
   expect pairs == expected
 }
+
+test "a round's hash is std's SipHash" (key: Key, tweak: u64, round: u8, half: u32) {
+  [a, b, c, d] = half.le_bytes()
+  expect key.hash_half(tweak, round, half)
+    == siphash.siphash13(key.bytes, tweak, [a, b, c, d, round])
+}

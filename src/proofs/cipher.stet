@@ -1,0 +1,81 @@
+// Why the rounds in lanes and in tables give the plain permutation's answers.
+part of cipher
+
+// A Pair's numbers change places in each round, but the fast code's stay where they are.
+pub spec fn halves_after(key: Key, pair: Pair, round_count: Int) -> (Int, Int) {
+  opaque
+
+  require 0 <= round_count <= rounds
+  claim 0 <= result.0 < pair.left_radix and 0 <= result.1 < pair.right_radix
+
+  after = permute(key, pair, u8(round_count))
+  if round_count % 2 == 0 { (after.left, after.right) } else { (after.right, after.left) }
+}
+
+pub spec fn offset_for(key: Key, tweak: u64, round: u8, other: u32, radix: u32) -> Int {
+  opaque
+
+  claim result >= 0 and (result < radix or radix == 0)
+
+  key.hash_half(tweak, round, other).mul_high(radix)
+}
+
+// What a round makes of one of the numbers.
+pub spec fn shifted(key: Key, tweak: u64, round: u8, half: Int, other: u32, radix: u32) -> Int {
+  sum = half + offset_for(key, tweak, round, other, radix)
+  if sum >= radix { sum - radix } else { sum }
+}
+
+pub proof fn rounds_take_turns(key: Key, pair: Pair, round: u8) {
+  require round < rounds
+
+  spec before = halves_after(key, pair, round)
+  claim halves_after(key, pair, round + 1)
+    == if round % 2 == 0 {
+      (shifted(key, pair.tweak, round, before.0, u32(before.1), pair.left_radix), before.1)
+    } else {
+      (before.0, shifted(key, pair.tweak, round, before.1, u32(before.0), pair.right_radix))
+    }
+}
+
+// SipHash's first word is the tweak in every round, so it's only absorbed once, along with the
+// steps of the next mix that don't depend on the second.
+spec fn tweaked(key: Key, tweak: u64) -> SipState {
+  opaque
+
+  SipState.new(key).absorb(tweak).begin_mix()
+}
+
+// This keeps the hash's arithmetic out of the loops' proofs.
+spec fn lane_shift(state: SipState, round: u8, half: u64, other: u64, radix: u64) -> u64 {
+  opaque
+
+  hash = state.end_absorbing(round_suffix(round) | other).finish()
+  add_modulo(half, scale(hash, u32.wrap(radix)), radix)
+}
+
+proof fn lane_round_matches(key: Key, pair: Pair, round: u8, left: u64, right: u64) {
+  require round < rounds, halves_after(key, pair, round) == (Int(left), Int(right))
+
+  spec state = tweaked(key, pair.tweak)
+  claim halves_after(key, pair, round + 1)
+    == if round % 2 == 0 {
+      (Int(lane_shift(state, round, left, right, pair.left_radix)), Int(right))
+    } else {
+      (Int(left), Int(lane_shift(state, round, right, left, pair.right_radix)))
+    }
+
+  rounds_take_turns(key, pair, round)
+  shift_matches(key, pair.tweak, round, u32(left), u32(right), pair.left_radix)
+  shift_matches(key, pair.tweak, round, u32(right), u32(left), pair.right_radix)
+}
+
+proof fn shift_matches(key: Key, tweak: u64, round: u8, half: u32, other: u32, radix: u32) {
+  require half < radix
+  claim lane_shift(tweaked(key, tweak), round, half, other, radix)
+    == shifted(key, tweak, round, half, other, radix)
+
+  unfold tweaked(key, tweak)
+  unfold lane_shift(tweaked(key, tweak), round, half, other, radix)
+  unfold offset_for(key, tweak, round, other, radix)
+}
