@@ -128,6 +128,8 @@ pub fn Spans.flip(self, edit window: [u8], reach: Reach, changes: Words) {
 }
 
 pub inline fn look_up(table: [u16], indexes: Shorts) -> Shorts {
+  claim every k in 0..lanes { table.get(indexes[k]) == result[k] }
+
   var found: Shorts = [0; lanes]
   for k in 0..lanes { found[k] = table[indexes[k]] }
   found

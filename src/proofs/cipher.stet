@@ -7,6 +7,10 @@ pub spec fn halves_after(key: Key, pair: Pair, round_count: Int) -> (Int, Int) {
 
   require 0 <= round_count <= rounds
   claim 0 <= result.0 < pair.left_radix and 0 <= result.1 < pair.right_radix
+  claim if round_count == 0 { result == (Int(pair.left), Int(pair.right)) }
+  claim if round_count == rounds {
+    result == (Int(permute(key, pair).left), Int(permute(key, pair).right))
+  }
 
   after = permute(key, pair, u8(round_count))
   if round_count % 2 == 0 { (after.left, after.right) } else { (after.right, after.left) }
