@@ -1,9 +1,59 @@
 // Substitutes dates, one to one, by other days of the same year.
+part proofs/dates
+
 import time { Date }
-import ./cipher { Pair }
+import ./cipher { Key, Pair }
 
 // The days of a year fill a pair exactly, since 365 is 5 × 73 and 366 is 6 × 61.
+pub spec fn pair_of(salt: u64, date: Date) -> Pair {
+  opaque
+
+  claim day_of(result) == day_in_year(date)
+  claim result.left_radix * result.right_radix == year_size(date.year)
+
+  (day, tweak) = (u32(day_in_year(date)), salt ^ u64(date.year))
+  if year_size(date.year) == 366 {
+    Pair { left: day % 6, left_radix: 6, right: day / 6, right_radix: 61, tweak }
+  } else {
+    Pair { left: day % 5, left_radix: 5, right: day / 5, right_radix: 73, tweak }
+  }
+}
+
+// The day of the original's year that a pair stands for.
+pub spec fn date_for(pair: Pair, original: Date) -> Date {
+  time.date_of_epoch_day(time.epoch_day(first_of_year(original)) + day_of(pair))
+}
+
+// What every way of substituting a date has to give.
+pub spec fn substitute(key: Key, salt: u64, date: Date) -> Date {
+  date_for(cipher.permute(key, pair_of(salt, date)), date)
+}
+
+pub proof fn a_date_keeps_its_year(key: Key, salt: u64, date: Date) {
+  claim substitute(key, salt, date).year == date.year
+  claim pair_of(salt, substitute(key, salt, date)) == cipher.permute(key, pair_of(salt, date))
+
+  unfold pair_of(salt, date)
+  days_stay_in_their_year(date, day_of(cipher.permute(key, pair_of(salt, date))))
+  unfold pair_of(salt, substitute(key, salt, date))
+}
+
+pub proof fn different_dates_never_collide(key: Key, salt: u64, a: Date, b: Date) {
+  require a != b
+  claim substitute(key, salt, a) != substitute(key, salt, b)
+
+  a_date_keeps_its_year(key, salt, a)
+  a_date_keeps_its_year(key, salt, b)
+  time.epoch_day_round_trip(a)
+  time.epoch_day_round_trip(b)
+  if a.year == b.year {
+    cipher.different_pairs_never_collide(key, pair_of(salt, a), pair_of(salt, b), cipher.rounds)
+  }
+}
+
 pub fn to_pair(salt: u64, value: [u8]) -> Pair {
+  claim time.parsed_date(value) is some(original) and result == pair_of(salt, original)
+
   date = parse(value)
   day = u32(time.days_between(first_of_year(date), date))
   is_leap = time.days_in_month(date.year, 2) == 29
@@ -17,10 +67,25 @@ pub fn to_pair(salt: u64, value: [u8]) -> Pair {
 
 // Overwrites a date with its substitute. `permuted` is what its own pair was permuted to.
 pub fn write(permuted: Pair, edit value: [u8]) {
+  claim if time.parsed_date(old value) is some(original)
+      and date_for(permuted, original).year == original.year {
+    time.parsed_date(value) == date_for(permuted, original)
+  }
+
   day = Int(permuted.right) * permuted.left_radix + permuted.left
   date = Date.from_day_number(first_of_year(parse(value)).day_number() + day)
+  write_month_and_day(date, edit value)
+}
+
+fn write_month_and_day(date: Date, edit value: [u8]) {
+  claim if time.parsed_date(old value)?.year == date.year { time.parsed_date(value) == date }
+
   write_two_digits(date.month, edit value[5..7])
   write_two_digits(date.day, edit value[8..10])
+  proof {
+    spelling(old value)
+    spelling(value)
+  }
 }
 
 fn parse(value: [u8]) -> Date {
