@@ -40,6 +40,8 @@ pub spec fn place_of(code: Int) -> Place? {
     not place.is_kept and place.first + place.digit == code and code != '\\'
   }
 
+  claim if result is some(place) and place.first == '0' { place.radix == 10 }
+
   (first, end): (Int, Int) = match code {
     0x30..=0x39 => (0x30, 0x3a)
     0x41..=0x5a => (0x41, 0x5b)

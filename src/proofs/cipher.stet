@@ -83,3 +83,37 @@ proof fn shift_matches(key: Key, tweak: u64, round: u8, half: u32, other: u32, r
   unfold lane_shift(tweaked(key, tweak), round, half, other, radix)
   unfold offset_for(key, tweak, round, other, radix)
 }
+
+// These two keep the hash's arithmetic out of other proofs.
+spec fn seed_hash(key: Key, seed: u64) -> u64 {
+  opaque
+
+  SipState.new(key).absorb(seed).absorb(u64(8) << 56).finish()
+}
+
+pub spec fn word_hash(key: Key, tweak: u64, word: u64) -> u64 {
+  opaque
+
+  SipState.new(key).absorb(tweak).absorb(word).absorb(u64(16) << 56).finish()
+}
+
+// What a Draws and each lane of a LaneDraws stand for. `next` is the hash after the current one.
+pub spec data Stream { next: u64, fraction: u64, used: u64 }
+
+pub spec fn Stream.new(key: Key, seed: u64) -> Stream {
+  Stream { next: seed_hash(key, seed), fraction: 0, used: 1 << 32 }.refreshed(key)
+}
+
+spec fn Stream.refreshed(self, key: Key) -> Stream {
+  if @used <= u32.max_value() { return self }
+  Stream { next: seed_hash(key, @next), fraction: @next, used: 1 }
+}
+
+pub spec fn Stream.draw(self, key: Key, radix: u32) -> (u32, Stream) {
+  opaque
+
+  claim result.0 < radix or radix == 0
+
+  rest = Stream { next: @next, fraction: @fraction *% u64(radix), used: @used *% u64(radix) }
+  (u32(@fraction.mul_high(radix)), rest.refreshed(key))
+}
