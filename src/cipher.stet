@@ -24,22 +24,43 @@ pub fn Key.hash(self, tweak: u64, message: [u8]) -> u64 {
   siphash.siphash13(@bytes, tweak, message)
 }
 
-// The hash that a round takes, in a form that can go in a lane.
+// These three are `hash` of no bytes, of a word, and of a half and its round, in forms that can go
+// in a lane.
+inline fn Key.hash_seed(self, seed: u64) -> u64 {
+  claim result == seed_hash(self, seed)
+
+  SipState.new(self).absorb(seed).absorb(u64(8) << 56).finish()
+}
+
+pub inline fn Key.hash_word(self, tweak: u64, word: u64) -> u64 {
+  claim result == word_hash(self, tweak, word)
+
+  SipState.new(self).absorb(tweak).absorb(word).absorb(u64(16) << 56).finish()
+}
+
 inline fn Key.hash_half(self, tweak: u64, round: u8, half: u32) -> u64 {
   SipState.new(self).absorb(tweak).absorb(round_suffix(round) | u64(half)).finish()
 }
 
 // A stream of numbers that only the key and a seed decide.
-pub type Draws { key: Key, hash: u64, fraction: u64, used: u64 }
+pub type Draws { pub readonly key: Key, hash: u64, fraction: u64, used: u64 }
+
+pub spec fn Draws.stream(self) -> Stream {
+  Stream { next: seed_hash(@key, @hash), fraction: @fraction, used: @used }.refreshed(@key)
+}
 
 pub inline fn Draws.new(key: Key, seed: u64) -> Draws {
-  hash = key.hash(seed, [])
+  claim result.key == key and result.stream() == Stream.new(key, seed)
+
+  hash = key.hash_seed(seed)
   Draws { key, hash, fraction: hash, used: 1 }
 }
 
 // Each number is the next digit of a hash, read as a fraction. Its last digits would be biased, so
 // a new hash is taken once half of the bits have been used.
 pub inline fn Draws.below(edit self, radix: u32) -> u32 {
+  claim @key == old @key and (result, @stream()) == (old self).stream().draw(@key, radix)
+
   if @used > u32.max_value() { self = Draws.new(@key, @hash) }
   drawn = u32(@fraction.mul_high(radix))
   @fraction = @fraction *% u64(radix)
@@ -147,11 +168,6 @@ pub simd fn list_offsets(key: Key, tweak: u64, round: u8, radix: u16, edit table
   for half, edit offset in table {
     offset = u16(scale(state.absorb(round_suffix(round) | u64(half)).finish(), radix))
   }
-}
-
-// `hash` of a word's eight bytes, in a form that can go in a lane.
-pub inline fn Key.hash_word(self, tweak: u64, word: u64) -> u64 {
-  SipState.new(self).absorb(tweak).absorb(word).absorb(u64(16) << 56).finish()
 }
 
 // A Draws in each lane. `next` has the hash that each will need next, apart from the `stale` lanes.

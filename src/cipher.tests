@@ -33,8 +33,10 @@ test "every lane agrees with the plain permutation, up to the largest radix" (ke
   expect pairs == expected
 }
 
-test "a round's hash is std's SipHash" (key: Key, tweak: u64, round: u8, half: u32) {
+test "the lanes' hashes are std's SipHash" (key: Key, tweak: u64, round: u8, half: u32, word: u64) {
   [a, b, c, d] = half.le_bytes()
+  expect key.hash_seed(tweak) == siphash.siphash13(key.bytes, tweak, [])
+  expect key.hash_word(tweak, word) == siphash.siphash13(key.bytes, tweak, word.le_bytes())
   expect key.hash_half(tweak, round, half)
     == siphash.siphash13(key.bytes, tweak, [a, b, c, d, round])
 }

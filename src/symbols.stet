@@ -74,6 +74,7 @@ pub spec fn read(text: [u8]) -> [Place] {
   opaque
 
   decreases text.size
+  claim (result.size == 0) == (text.size == 0)
 
   if text.size == 0 { return [] }
   size = step_size(text)
@@ -102,6 +103,7 @@ pub inline fn next(value: [u8], edit at: Int) -> Symbol? {
         and symbol.place() is some(place)
         and read(value[symbol.at..]) == [place] + read(value[at..])
         and place.bytes() == value[symbol.at..at]
+        and (symbol.first != '0' or symbol.radix == 10)
     } else {
       skips(value, old at, value.size)
     }

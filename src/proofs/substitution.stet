@@ -15,20 +15,21 @@ pub proof fn kept_bytes_are_skipped(bytes: [u8], rest: [Place], radix: Int, othe
   }
 }
 
-pub proof fn tail_skips_kept_bytes(
-  bytes: [u8],
-  rest: [Place],
-  key: Key,
-  packed: Packed,
-  stream: Stream,
-) {
-  spec all = kept(bytes) + rest
-  claim pack(key, all, packed) == pack(key, rest, packed)
-  claim shift(key, all, stream) == kept(bytes) + shift(key, rest, stream)
+pub proof fn packing_skips(key: Key, bytes: [u8], rest: [Place], packed: Packed) {
+  claim pack(key, kept(bytes) + rest, packed) == pack(key, rest, packed)
 
   if bytes.size > 0 {
-    prove all[1..] == kept(bytes[1..]) + rest and kept(bytes) == [all[0]] + kept(bytes[1..])
-    tail_skips_kept_bytes(bytes[1..], rest, key, packed, stream)
+    prove (kept(bytes) + rest)[1..] == kept(bytes[1..]) + rest
+    packing_skips(key, bytes[1..], rest, packed)
+  }
+}
+
+pub proof fn shifting_skips(key: Key, bytes: [u8], rest: [Place], stream: Stream) {
+  claim shift(key, kept(bytes) + rest, stream) == kept(bytes) + shift(key, rest, stream)
+
+  if bytes.size > 0 {
+    prove (kept(bytes) + rest)[1..] == kept(bytes[1..]) + rest
+    shifting_skips(key, bytes[1..], rest, stream)
   }
 }
 
