@@ -1,4 +1,6 @@
 // One column's values in up to 64 rows, with a row in each lane. A u64 stands for a set of lanes.
+part proofs/cells
+
 import masks
 
 pub const lanes = 64
@@ -42,10 +44,16 @@ pub data Cells { spans: Spans, nulls: u64, strings: u64, negatives: u64 }
 
 pub inline fn has(set: u64, lane: Lane) -> Bool { (set >> lane) & 1 == 1 }
 
-pub inline fn first_lanes(count: LaneCount) -> u64 { u64.max_value() >> (lanes - count) }
+pub inline fn first_lanes(count: LaneCount) -> u64 {
+  claim every k in 0..lanes { has(result, k) == (k < count) } by bits
+
+  u64.max_value() >> (lanes - count)
+}
 
 // For a test of Words, four masks of 16 take far fewer instructions than one of 64.
 pub inline fn lanes_where(is_chosen: fn(Lane) -> Bool) -> u64 {
+  claim every k in 0..lanes { has(result, k) == is_chosen(k) }
+
   var set: u64 = 0
   for part in 0..4 {
     set |= u64(masks.bitmask_x16(k => is_chosen(16 * part + k))) << (16 * part)
@@ -64,6 +72,10 @@ pub inline fn each_of<E>(set: u64, visit: fn(Lane) fails E) {
 
 // Splits each word into four, from the low end up.
 pub inline fn quarters(words: Words) -> [Shorts; 4] {
+  claim every n in 0..4 {
+    every k in 0..lanes { result[n][k] == (words[k] >> (16 * n)) & 0xffff }
+  }
+
   var halves = [[u32(0); lanes]; 2], parts = [[u16(0); lanes]; 4]
   for n in 0..2 {
     for k in 0..lanes { halves[n][k] = u32.wrap(words[k] >> (32 * n)) }
@@ -77,6 +89,10 @@ pub inline fn quarters(words: Words) -> [Shorts; 4] {
 }
 
 pub inline fn join_quarters(parts: [Shorts; 4]) -> Words {
+  claim every n in 0..4 {
+    every k in 0..lanes { parts[n][k] == (result[k] >> (16 * n)) & 0xffff }
+  }
+
   var halves = [[u32(0); lanes]; 2], words: Words = [0; lanes]
   for n in 0..2 {
     for k in 0..lanes {
@@ -100,6 +116,11 @@ pub simd fn Spans.drop_quotes(edit self) {
 // Returns eight bytes of each span, even if they go past its end.
 pub simd fn Spans.load(self, window: [u8], reach: Reach) -> Words {
   require is_window(window)
+  claim every k in 0..lanes {
+    every n in 0..8 { byte_of(result[k], n) == window[@starts[k] + reach + n] }
+  } by {
+    loaded_bytes(window[reach..][..window_size + 8], @starts[k])
+  }
 
   shifted = window[reach..][..window_size + 8]
   var words: Words = [0; lanes]
@@ -109,6 +130,9 @@ pub simd fn Spans.load(self, window: [u8], reach: Reach) -> Words {
 
 pub simd fn Spans.load_pair(self, window: [u8], reach: Reach) -> Shorts {
   require is_window(window)
+  claim every k in 0..lanes {
+    result[k] == window[@starts[k] + reach] + 256 * window[@starts[k] + reach + 1]
+  }
 
   shifted = window[reach..][..window_size + 8]
   var pairs: Shorts = [0; lanes]
@@ -120,11 +144,34 @@ pub simd fn Spans.load_pair(self, window: [u8], reach: Reach) -> Shorts {
 // change.
 pub fn Spans.flip(self, edit window: [u8], reach: Reach, changes: Words) {
   require is_window(window)
+  claim @have_flipped(reach, changes, old window, window)
 
   edit shifted = window[reach..][..window_size + 8]
   for k in 0..@count {
-    shifted.store_le64(@starts[k], shifted.load_le64(@starts[k]) ^ changes[k])
+    invariant every at in 0..shifted.size {
+      shifted[at] == (old window)[reach + at] ^ @flips(reach, changes, k, reach + at)
+    }
+
+    invariant every at in 0..window_size + padding {
+      reach <= at < reach + shifted.size or @flips(reach, changes, k, at) == 0
+    }
+
+    flip_word(edit shifted, @starts[k], changes[k])
   }
+}
+
+inline fn flip_word(edit bytes: [u8], start: u16, change: u64) {
+  require bytes.size == window_size + 8
+  claim every at in 0..bytes.size { bytes[at] == (old bytes)[at] ^ byte_of(change, at - start) }
+
+  proof {
+    loaded_bytes(bytes, start)
+    flipped_bytes(bytes.load_le64(start), change)
+  }
+
+  bytes.store_le64(start, bytes.load_le64(start) ^ change)
+  proof loaded_bytes(bytes, start)
+  prove bytes.load_le64(start) == (old bytes).load_le64(start) ^ change
 }
 
 pub inline fn look_up(table: [u16], indexes: Shorts) -> Shorts {

@@ -1,0 +1,139 @@
+// How proofs see a column's values, and why flipping bits in one leaves the others alone.
+part of cells
+
+// Counts from the low end, and is 0 outside the word.
+pub spec fn byte_of(word: u64, n: Int) -> u8 {
+  opaque
+
+  claim if n < 0 or n >= 8 or word == 0 { result == 0 }
+
+  if 0 <= n < 8 { u8((word >> (8 * n)) & 0xff) } else { 0 }
+}
+
+pub proof fn bytes_of(word: u64) {
+  claim every n in 0..8 { byte_of(word, n) == (word >> (8 * n)) & 0xff } by {
+    unfold byte_of(word, n)
+  }
+}
+
+proof fn loaded_bytes(bytes: [u8], at: Int) {
+  require 0 <= at <= bytes.size - 8
+  claim every n in 0..8 { byte_of(bytes.load_le64(at), n) == bytes[at + n] } by {
+    unfold byte_of(bytes.load_le64(at), n)
+    cases n
+  }
+}
+
+pub proof fn flipped_bytes(word: u64, change: u64) {
+  claim every n in 0..8 {
+    byte_of(word ^ change, n) == byte_of(word, n) ^ byte_of(change, n)
+  } by {
+    unfold byte_of(word ^ change, n)
+    unfold byte_of(word, n)
+    unfold byte_of(change, n)
+    cases n
+  }
+}
+
+pub spec fn Spans.text(self, window: [u8], k: Lane) -> [u8] {
+  if @end(k) <= window.size { window[@starts[k]..@end(k)] } else { [] }
+}
+
+pub spec fn Spans.are_apart(self) -> Bool {
+  every k in 0..@count {
+    @end(k) <= window_size and every j in 0..k { @end(j) <= @starts[k] }
+  }
+}
+
+pub spec fn Spans.cover(self, at: Int) -> Bool {
+  any k in 0..@count { @starts[k] <= at < @end(k) }
+}
+
+// Nothing has changed, apart from the values in the `chosen` lanes.
+pub spec fn Spans.keep_all_but(self, chosen: u64, before: [u8], after: [u8]) -> Bool {
+  after.size == before.size
+    and (every at in 0..before.size { after[at] == before[at] or @cover(at) })
+    and every k in 0..@count { has(chosen, k) or @text(after, k) == @text(before, k) }
+}
+
+// The bits that the first `count` lanes flip at an offset.
+spec fn Spans.flips(self, reach: Int, changes: Words, count: Int, at: Int) -> u8 {
+  if count <= 0 or count > lanes { return 0 }
+  @flips(reach, changes, count - 1, at)
+    ^ byte_of(changes[count - 1], at - @starts[count - 1] - reach)
+}
+
+pub spec fn Spans.have_flipped(
+  self,
+  reach: Int,
+  changes: Words,
+  before: [u8],
+  after: [u8],
+) -> Bool {
+  opaque
+
+  claim if result { after.size == before.size }
+
+  after.size == before.size
+    and every at in 0..before.size { after[at] == before[at] ^ @flips(reach, changes, @count, at) }
+}
+
+// Each lane's changes fall within its own value.
+pub spec fn Spans.stay_within(self, values: Spans, reach: Int, changes: Words) -> Bool {
+  @count == values.count and every k in 0..@count {
+    every n in 0..8 {
+      byte_of(changes[k], n) == 0 or values.starts[k] <= @starts[k] + reach + n < values.end(k)
+    }
+  }
+}
+
+proof fn only_one_lane_flips(
+  spans: Spans,
+  values: Spans,
+  reach: Int,
+  changes: Words,
+  count: Int,
+  at: Int,
+) {
+  require values.are_apart(), spans.stay_within(values, reach, changes), 0 <= count <= spans.count
+  decreases count
+
+  spec bits = spans.flips(reach, changes, count, at)
+  claim bits == 0 or values.cover(at)
+  claim every k in 0..spans.count {
+    if values.starts[k] <= at < values.end(k) {
+      bits == if k < count { byte_of(changes[k], at - spans.starts[k] - reach) } else { 0 }
+    }
+  }
+
+  if count > 0 {
+    only_one_lane_flips(spans, values, reach, changes, count - 1, at)
+    last = byte_of(changes[count - 1], at - spans.starts[count - 1] - reach)
+    prove last == 0 or values.starts[count - 1] <= at < values.end(count - 1)
+  }
+}
+
+pub proof fn values_flip_alone(
+  spans: Spans,
+  values: Spans,
+  reach: Int,
+  changes: Words,
+  before: [u8],
+  after: [u8],
+) {
+  require values.are_apart(), spans.stay_within(values, reach, changes), before.size >= window_size
+  require spans.have_flipped(reach, changes, before, after)
+  claim every at in 0..before.size { after[at] == before[at] or values.cover(at) } by {
+    unfold spans.have_flipped(reach, changes, before, after)
+    only_one_lane_flips(spans, values, reach, changes, spans.count, at)
+  }
+
+  claim every k in 0..spans.count {
+    every at in Int(values.starts[k])..values.end(k) {
+      after[at] == before[at] ^ byte_of(changes[k], at - spans.starts[k] - reach)
+    }
+  } by {
+    unfold spans.have_flipped(reach, changes, before, after)
+    only_one_lane_flips(spans, values, reach, changes, spans.count, at)
+  }
+}
