@@ -70,6 +70,25 @@ pub inline fn each_of<E>(set: u64, visit: fn(Lane) fails E) {
   }
 }
 
+pub fn list_of(set: u64) -> List<Lane> {
+  claim every k in 0..lanes { has(set, k) == result.has(k) }
+  claim every j in 0..result.size {
+    every i in 0..j { result[i] < result[j] }
+  }
+
+  var found = List<Lane>()
+  for k in 0..lanes {
+    invariant every j in 0..k { not has(set, j) or found.has(j) }
+    invariant every j, lane in found {
+      lane < k and has(set, lane) and every i in 0..j { found[i] < lane }
+    }
+
+    if has(set, k) { found.push(k) }
+  }
+
+  found
+}
+
 // Splits each word into four, from the low end up.
 pub inline fn quarters(words: Words) -> [Shorts; 4] {
   claim every n in 0..4 {
@@ -226,6 +245,7 @@ inline fn Rows.edges(self, window: [u8], column: Size, bytes_before: u16) -> Edg
 // Returns the next column's values, without the spaces around them.
 pub simd fn Rows.next(edit self, window: [u8]) -> Cells {
   require is_window(window)
+  claim result.spans.are_apart()
 
   // The window may begin with an opening mark, and no value ends at one.
   left = if @next_column == 0 { @edges(window, 0, bytes_before: 0) } else { @next_edges }
@@ -249,6 +269,7 @@ pub simd fn Rows.next(edit self, window: [u8]) -> Cells {
     spans.trim(window, with_more_space, left.offsets, right.offsets, edit firsts)
   }
 
+  spans.check_order()
   var nulls = masks.bitmask_x64(k => (firsts[k] == 'N') & (spans.sizes[k] == 4)) & spans.used()
   if nulls != 0 {
     words = load_four(window, spans.starts)
@@ -257,6 +278,19 @@ pub simd fn Rows.next(edit self, window: [u8]) -> Cells {
 
   strings = masks.bitmask_x64(k => firsts[k] == '\'') & spans.used()
   Cells { spans, nulls, strings, negatives: masks.bitmask_x64(k => firsts[k] == '-') }
+}
+
+// The proofs of the lanes rest on this. It costs a few instructions for all 64 values.
+inline fn Spans.check_order(self) {
+  claim @are_apart()
+
+  var limits = [u16(0); lanes + 1]
+  for k in 0..lanes { limits[k + 1] = @starts[k] + @sizes[k] }
+  if masks.bitmask_x64(k => @starts[k] < limits[k]) & @used() != 0 { panic("values are in order") }
+  prove every k in 1..@count { @end(k - 1) <= @starts[k] }
+  prove every k in 0..@count {
+    every j in 0..k { @end(j) <= @starts[k] }
+  }
 }
 
 fn Spans.trim(

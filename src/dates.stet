@@ -26,7 +26,18 @@ pub spec fn date_for(pair: Pair, original: Date) -> Date {
 
 // What every way of substituting a date has to give.
 pub spec fn substitute(key: Key, salt: u64, date: Date) -> Date {
+  opaque
+
   date_for(cipher.permute(key, pair_of(salt, date)), date)
+}
+
+pub spec fn is_substitute(key: Key, salt: u64, original: [u8], made_up: [u8]) -> Bool {
+  time.parsed_date(original) is some(date)
+    and time.parsed_date(made_up) == substitute(key, salt, date)
+}
+
+pub spec fn is_permuted(key: Key, salt: u64, original: [u8], permuted: Pair) -> Bool {
+  time.parsed_date(original) is some(date) and permuted == cipher.permute(key, pair_of(salt, date))
 }
 
 pub proof fn a_date_keeps_its_year(key: Key, salt: u64, date: Date) {

@@ -152,6 +152,8 @@ fn Rewriter.rewrite_cells(
   salt: u64,
   values: Cells,
 ) -> u64 {
+  proved require values.spans.are_apart()
+
   if values.nulls != 0 and not rule.column.is_nullable { fail SomeBadValue {} }
   present = values.spans.used() & ~values.nulls
   done = match rule.column.kind {
@@ -198,6 +200,8 @@ fn Rewriter.rewrite_dates(
   salt: u64,
   spans: Spans,
 ) -> u64 {
+  proved require spans.are_apart()
+
   days = Days.read(window, spans)
   if action is :substitute(_) and days.valid != 0 {
     key = @key
