@@ -2,6 +2,7 @@
 // None of this is compiled.
 part proofs/substitution
 
+import ./cells { Spans }
 import ./cipher { Key, Pair, Stream }
 import ./places { Place, kept, same_shape, spell }
 import ./symbols
@@ -11,6 +12,22 @@ pub spec fn substitute(key: Key, salt: u64, value: [u8]) -> [u8] {
   opaque
 
   spell(replaced(key, salt, places_of(value)))
+}
+
+// The chosen lanes have got their substitutes, and nothing else has changed.
+pub spec fn are_substituted(
+  key: Key,
+  salt: u64,
+  spans: Spans,
+  chosen: u64,
+  before: [u8],
+  after: [u8],
+) -> Bool {
+  spans.keep_all_but(chosen, before, after) and every k in 0..spans.count {
+    if cells.has(chosen, k) {
+      spans.text(after, k) == substitute(key, salt, spans.text(before, k))
+    }
+  }
 }
 
 pub proof fn different_values_never_collide(key: Key, salt: u64, a: [u8], b: [u8]) {

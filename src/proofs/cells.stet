@@ -35,6 +35,25 @@ pub proof fn flipped_bytes(word: u64, change: u64) {
   }
 }
 
+pub proof fn quarters_are_pairs_of_bytes(word: u64, a: u16, b: u16, c: u16, d: u16) {
+  require a == word & 0xffff,
+    b == (word >> 16) & 0xffff,
+    c == (word >> 32) & 0xffff,
+    d == (word >> 48) & 0xffff
+  claim a & 0xff == byte_of(word, 0) and a >> 8 == byte_of(word, 1)
+  claim b & 0xff == byte_of(word, 2) and b >> 8 == byte_of(word, 3)
+  claim c & 0xff == byte_of(word, 4) and c >> 8 == byte_of(word, 5)
+  claim d & 0xff == byte_of(word, 6) and d >> 8 == byte_of(word, 7)
+
+  bytes_of(word)
+}
+
+pub spec fn Cells.have_signs(self, window: [u8]) -> Bool {
+  every k in 0..@spans.count {
+    not has(@negatives, k) or window.get(@spans.starts[k]) == '-'
+  }
+}
+
 pub spec fn Spans.text(self, window: [u8], k: Lane) -> [u8] {
   if @end(k) <= window.size { window[@starts[k]..@end(k)] } else { [] }
 }
@@ -135,5 +154,14 @@ pub proof fn values_flip_alone(
   } by {
     unfold spans.have_flipped(reach, changes, before, after)
     only_one_lane_flips(spans, values, reach, changes, spans.count, at)
+  }
+}
+
+pub proof fn nothing_flips(spans: Spans, reach: Int, changes: Words, window: [u8]) {
+  require every k in 0..lanes { changes[k] == 0 }
+  claim spans.have_flipped(reach, changes, window, window)
+
+  prove every at in 0..window.size { spans.flips(reach, changes, spans.count, at) == 0 } by {
+    prove every count in 0..=lanes { spans.flips(reach, changes, count, at) == 0 }
   }
 }

@@ -180,3 +180,67 @@ proof fn leading_zeros_are_spelled_alike(row: [Place]) {
       == if row[0].is_kept or is_zero(row[0]) { keep_leading_zeros(row[1..]) } else { row[1..] }
   }
 }
+
+pub spec fn is_leading(row: [Place], at: Int) -> Bool {
+  every n in 0..min(at, row.size) { row[n].is_kept or is_zero(row[n]) }
+}
+
+// What the rule for leading zeros makes of one place.
+pub spec fn as_leading(place: Place) -> Place {
+  if not is_decimal(place) { return place }
+  if place.digit == 0 { return places.kept_byte('0') }
+  Place { is_kept: false, first: '1', radix: 9, digit: place.digit - 1 }
+}
+
+pub proof fn leading_zeros_by_place(row: [Place], at: Int) {
+  require 0 <= at < row.size
+  claim keep_leading_zeros(row)[at]
+    == if is_leading(row, at) { as_leading(row[at]) } else { row[at] }
+
+  if at > 0 and (row[0].is_kept or is_zero(row[0])) {
+    leading_zeros_by_place(row[1..], at - 1)
+    prove every n in 1..at { row[n] == row[1..][n - 1] }
+    prove is_leading(row, at) == is_leading(row[1..], at - 1)
+  }
+}
+
+proof fn all_of_it_fits(row: [Place], radix: Int, other_radix: Int) {
+  require radix >= 1, radix * gather(row).left_radix <= u32.max_value()
+  require other_radix >= 1, other_radix * gather(row).right_radix <= u32.max_value()
+  claim head_size(row, radix, other_radix) == row.size
+
+  if row.size == 0 { return }
+  if row[0].is_kept {
+    all_of_it_fits(row[1..], radix, other_radix)
+  } else {
+    all_of_it_fits(row[1..], other_radix, radix * row[0].radix)
+  }
+}
+
+pub spec fn Gathered.of(pair: Pair) -> Gathered {
+  Gathered {
+    left: pair.left,
+    left_radix: pair.left_radix,
+    right: pair.right,
+    right_radix: pair.right_radix,
+  }
+}
+
+// A value with no tail has just one text of its shape that gathers to its permuted pair.
+pub proof fn pair_decides_substitute(key: Key, salt: u64, value: [u8], pair: Pair, made_up: [u8]) {
+  require same_shape(places_of(made_up), places_of(value))
+  require gather(places_of(value)) == Gathered.of(pair),
+    pair.tweak == mixed(salt, pair.left_radix, pair.right_radix)
+  require gather(places_of(made_up)) == Gathered.of(cipher.permute(key, pair))
+  claim made_up == substitute(key, salt, value)
+
+  (row, permuted) = (places_of(value), cipher.permute(key, pair))
+  all_of_it_fits(row, 1, 1)
+  prove row[..row.size] == row and pair_of(key, salt, row) == pair
+  unfold replaced(key, salt, row)
+  prove replaced(key, salt, row) == deal(row, permuted.left, permuted.right)
+  dealing_loses_nothing(row, permuted.left, permuted.right)
+  gathering_loses_nothing(places_of(made_up), replaced(key, salt, row))
+  places_spell_their_value(made_up)
+  unfold substitute(key, salt, value)
+}

@@ -172,3 +172,45 @@ proof fn ascii_table_is_right(byte: u8) {
     else => (0, 0)
   }
 }
+
+pub spec fn ascii_place(byte: u8) -> Place {
+  (first, radix): (u32, u32) = match byte {
+    '0'..='9' => (0x30, 10)
+    'A'..='Z' => (0x41, 26)
+    'a'..='z' => (0x61, 26)
+    else => return places.kept_byte(byte)
+  }
+
+  Place { is_kept: false, first, radix, digit: u32(byte - first) }
+}
+
+pub spec fn is_escaped(text: [u8], at: Int) -> Bool {
+  0 < at <= text.size and text[at - 1] == '\\' and not is_escaped(text, at - 1)
+}
+
+pub spec fn place_at(text: [u8], at: Int) -> Place {
+  require 0 <= at < text.size
+
+  if is_escaped(text, at) { places.kept_byte(text[at]) } else { ascii_place(text[at]) }
+}
+
+// In ASCII there's a place for each byte, which is how the lanes see a value.
+pub proof fn ascii_is_read_by_bytes(text: [u8], from: Int) {
+  require 0 <= from <= text.size, from == text.size or not is_escaped(text, from)
+  require every byte in text { byte < 0x80 }
+  decreases text.size - from
+
+  spec row = read(text[from..])
+  claim row.size == text.size - from
+    and every n in 0..row.size { row[n] == place_at(text, from + n) }
+
+  if from == text.size { return }
+  end = from + step_size(text[from..])
+  ascii_is_read_by_bytes(text, end)
+  unfold read(text[from..])
+  unfold place_of(text[from])
+  prove text[from..][end - from..] == text[end..]
+  prove row.size == text.size - from and row[end - from..] == read(text[end..])
+  prove every n in 0..end - from { row[n] == place_at(text, from + n) }
+  prove every n in end - from..row.size { row[n] == read(text[end..])[n - (end - from)] }
+}
