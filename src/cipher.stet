@@ -298,16 +298,20 @@ inline fn SipStates.new(key: Key, tweaks: Words) -> SipStates {
   claim every k in 0..lanes { result.lane(k) == tweaked(key, tweaks[k]) }
 
   keyed = SipState.new(key)
-  var all = SipStates { v0: [0; lanes], v1: [0; lanes], v2: [0; lanes], v3: [0; lanes] }
+
+  // A loop that filled a record's fields wouldn't be vectorized.
+  var v0: Words = [0; lanes], v1: Words = [0; lanes], v2: Words = [0; lanes], v3: Words = [0; lanes]
   for k in 0..lanes {
-    invariant every j in 0..k { all.lane(j) == tweaked(key, tweaks[j]) }
+    invariant every j in 0..k {
+      SipStates { v0, v1, v2, v3 }.lane(j) == tweaked(key, tweaks[j])
+    }
 
     state = keyed.absorb(tweaks[k]).begin_mix()
     prove state == tweaked(key, tweaks[k]) by { unfold tweaked(key, tweaks[k]) }
-    (all.v0[k], all.v1[k], all.v2[k], all.v3[k]) = (state.v0, state.v1, state.v2, state.v3)
+    (v0[k], v1[k], v2[k], v3[k]) = (state.v0, state.v1, state.v2, state.v3)
   }
 
-  all
+  SipStates { v0, v1, v2, v3 }
 }
 
 inline fn SipStates.run_round(
