@@ -171,9 +171,20 @@ pub simd fn list_offsets(key: Key, tweak: u64, round: u8, radix: u16, edit table
 }
 
 // A Draws in each lane. `next` has the hash that each will need next, apart from the `stale` lanes.
-pub type LaneDraws { key: Key, next: Words, stale: u64, fraction: Words, used: Words }
+pub type LaneDraws { pub readonly key: Key, next: Words, stale: u64, fraction: Words, used: Words }
+
+pub spec fn LaneDraws.stream(self, k: Lane) -> Stream {
+  opaque
+
+  claim result.used <= u32.max_value()
+
+  next = if cells.has(@stale, k) { seed_hash(@key, @next[k]) } else { @next[k] }
+  Stream { next, fraction: @fraction[k], used: @used[k] }.refreshed(@key)
+}
 
 pub inline fn LaneDraws.new(key: Key, seeds: Words) -> LaneDraws {
+  claim result.key == key and every k in 0..lanes { result.stream(k) == Stream.new(key, seeds[k]) }
+
   LaneDraws {
     key,
     next: seeds,
@@ -185,11 +196,28 @@ pub inline fn LaneDraws.new(key: Key, seeds: Words) -> LaneDraws {
 
 // A lane whose radix is 1 gets 0, and its later numbers are unaffected.
 pub simd fn LaneDraws.below(edit self, radixes: [u8; lanes]) -> [u8; lanes] {
+  claim @key == old @key
+  claim every k in 0..lanes {
+    (u32(result[k]), @stream(k)) == (old self).stream(k).draw(@key, radixes[k])
+  } by {
+    lane_draws(old self, self, k, radixes[k], result[k])
+  }
+
   spent = cells.lanes_where(k => @used[k] > u32.max_value())
   if spent & @stale != 0 {
     keyed = SipState.new(@key)
     for k in 0..lanes {
+      invariant every j in 0..lanes {
+        @next[j]
+          == if j < k and cells.has(@stale, j) {
+            seed_hash(@key, (old @next)[j])
+          } else {
+            (old @next)[j]
+          }
+      }
+
       hash = keyed.absorb(@next[k]).absorb(u64(8) << 56).finish()
+      prove hash == seed_hash(@key, @next[k]) by { unfold seed_hash(@key, @next[k]) }
       @next[k] = if cells.has(@stale, k) { hash } else { @next[k] }
     }
 
@@ -197,6 +225,7 @@ pub simd fn LaneDraws.below(edit self, radixes: [u8; lanes]) -> [u8; lanes] {
   }
 
   @stale |= spent
+  prove every k in 0..lanes { has_next_hash(old self, k, @next[k], cells.has(@stale, k)) }
   var drawn: Words = [0; lanes], narrow = [u8(0); lanes]
   for k in 0..lanes {
     is_spent = @used[k] > u32.max_value()
@@ -206,6 +235,22 @@ pub simd fn LaneDraws.below(edit self, radixes: [u8; lanes]) -> [u8; lanes] {
     drawn[k] = high >> 32
     @fraction[k] = (high <<% 32) | (low & 0xffff_ffff)
     @used[k] = (if is_spent { 1 } else { @used[k] & 0xffff_ffff }) * radixes[k]
+  }
+
+  prove every k in 0..lanes {
+    is_spent = (old @used)[k] > u32.max_value()
+    is_product(
+      if is_spent { @next[k] } else { (old @fraction)[k] },
+      radixes[k],
+      drawn[k],
+      @fraction[k],
+    )
+  }
+
+  prove every k in 0..lanes {
+    @used[k]
+      == (if (old @used)[k] > u32.max_value() { 1 } else { (old @used)[k] & 0xffff_ffff })
+        * radixes[k]
   }
 
   for k in 0..lanes { narrow[k] = u8(drawn[k]) }

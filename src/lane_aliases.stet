@@ -35,6 +35,8 @@ inline fn Context.choose(self, look_up: fn(Choices) -> u8) -> u8 {
 
 // Each value has to be one word, with nothing around it.
 pub simd fn write(key: Key, edit words: Sheet) {
+  proved require every k in 0..lanes { words.is_sound(k, 0) }
+
   var draws = LaneDraws.new(key, lane_identifiers.digest(key, aliases.salt, words, [0; lanes]))
   var previous: Row = [0; lanes], before_previous: Row = [0; lanes]
   for at in 0..words.width {

@@ -1,7 +1,10 @@
 // Up to 64 short ASCII values, turned on their side: row p has byte p of each. So code that walks
 // through one value's symbols can walk through all of theirs at once.
+part proofs/sheet
+
 import masks
-import ./cells { Reach, Shorts, Words, lanes }
+import ./cells { Lane, Reach, Shorts, Words, lanes }
+import ./places { Place }
 
 const max_width = 64
 
@@ -57,8 +60,14 @@ simd fn turn(words: Words, edit rows: [Symbols]) {
 }
 
 simd fn Sheet.classify(edit self, sizes: Row) {
+  claim every k in 0..lanes { @is_sound(k, 0) }
+
   var escaped: u64 = 0, beyond_ascii: u64 = 0
   for at in 0..@width {
+    invariant every n in 0..at {
+      every k in 0..lanes { @rows[n].is_sound(k) and @rows[n].radix[k] != 9 }
+    }
+
     edit row = @rows[at]
     plain = masks.bitmask_x64(k => u8(at) < sizes[k]) & ~escaped
     escaped = masks.bitmask_x64(k => row.bytes[k] == '\\') & plain

@@ -117,3 +117,49 @@ pub spec fn Stream.draw(self, key: Key, radix: u32) -> (u32, Stream) {
   rest = Stream { next: @next, fraction: @fraction *% u64(radix), used: @used *% u64(radix) }
   (u32(@fraction.mul_high(radix)), rest.refreshed(key))
 }
+
+// A lane that's spent has its next hash ready to use, and any other still knows it.
+spec fn has_next_hash(before: LaneDraws, k: Lane, next: u64, is_stale: Bool) -> Bool {
+  wanted = if cells.has(before.stale, k) {
+    seed_hash(before.key, before.next[k])
+  } else {
+    before.next[k]
+  }
+
+  if before.used[k] > u32.max_value() { return is_stale and next == wanted }
+  wanted == if is_stale { seed_hash(before.key, next) } else { next }
+}
+
+spec fn is_product(fraction: u64, radix: u8, drawn: u64, rest: u64) -> Bool {
+  low = u64((fraction & 0xffff_ffff) * radix)
+  high = u64((fraction >> 32) * radix + (low >> 32))
+  drawn == high >> 32 and rest == (high <<% 32) | (low & 0xffff_ffff)
+}
+
+proof fn halves_multiply(fraction: u64, radix: u8, drawn: u64, rest: u64) {
+  require is_product(fraction, radix, drawn, rest)
+  claim drawn == fraction.mul_high(radix) and rest == fraction *% u64(radix)
+
+  low = u64((fraction & 0xffff_ffff) * radix)
+  high = u64((fraction >> 32) * radix + (low >> 32))
+  prove rest == high % (1 << 32) * (1 << 32) + low % (1 << 32)
+  prove fraction * radix == drawn * (1 << 64) + rest
+}
+
+proof fn lane_draws(before: LaneDraws, after: LaneDraws, k: Lane, radix: u8, drawn: u8) {
+  spec is_spent = before.used[k] > u32.max_value()
+  spec fraction = if is_spent { after.next[k] } else { before.fraction[k] }
+
+  require after.key == before.key,
+    has_next_hash(before, k, after.next[k], cells.has(after.stale, k))
+  require is_product(fraction, radix, drawn, after.fraction[k])
+  require after.used[k] == (if is_spent { 1 } else { before.used[k] & 0xffff_ffff }) * radix
+
+  claim (u32(drawn), after.stream(k)) == before.stream(k).draw(before.key, radix)
+
+  halves_multiply(fraction, radix, drawn, after.fraction[k])
+  unfold before.stream(k)
+  unfold after.stream(k)
+  unfold before.stream(k).draw(before.key, radix)
+  cases is_spent
+}

@@ -244,3 +244,89 @@ pub proof fn pair_decides_substitute(key: Key, salt: u64, value: [u8], pair: Pai
   places_spell_their_value(made_up)
   unfold substitute(key, salt, value)
 }
+
+proof fn kept_end_is_outside_the_head(row: [Place], end: [u8], a: Int, b: Int) {
+  spec all = row + kept(end)
+  claim keep_leading_zeros(all) == keep_leading_zeros(row) + kept(end)
+  claim head_size(all, a, b)
+    == if head_size(row, a, b) < row.size { head_size(row, a, b) } else { all.size }
+  claim gather(all) == gather(row)
+  claim deal(all, a, b) == deal(row, a, b) + kept(end)
+
+  if row.size == 0 {
+    kept_bytes_are_skipped(end, [], a, b)
+    prove all == kept(end) + []
+  } else {
+    prove all[1..] == row[1..] + kept(end) and all[0] == row[0]
+    kept_end_is_outside_the_head(row[1..], end, a, b)
+    kept_end_is_outside_the_head(row[1..], end, b, a * row[0].radix)
+    kept_end_is_outside_the_head(row[1..], end, b, a / row[0].radix)
+  }
+}
+
+proof fn kept_end_is_outside_the_tail(
+  key: Key,
+  row: [Place],
+  end: [u8],
+  packed: Packed,
+  stream: Stream,
+) {
+  spec all = row + kept(end)
+  claim pack(key, all, packed) == pack(key, row, packed)
+  claim shift(key, all, stream) == shift(key, row, stream) + kept(end)
+
+  if row.size == 0 {
+    packing_skips(key, end, [], packed)
+    shifting_skips(key, end, [], stream)
+    prove all == kept(end) + []
+  } else {
+    prove all[1..] == row[1..] + kept(end) and all[0] == row[0]
+    later = if row[0].is_kept { stream } else { stream.draw(key, row[0].radix).1 }
+    kept_end_is_outside_the_tail(key, row[1..], end, packed.add(key, row[0]), later)
+  }
+}
+
+pub proof fn kept_end_plays_no_part(key: Key, salt: u64, read: [Place], end: [u8]) {
+  claim replaced(key, salt, keep_leading_zeros(read + kept(end)))
+    == replaced(key, salt, keep_leading_zeros(read)) + kept(end)
+
+  row = keep_leading_zeros(read)
+  (all, size) = (row + kept(end), head_size(row, 1, 1))
+  permuted = cipher.permute(key, pair_of(key, salt, row))
+  kept_end_is_outside_the_head(read, end, 1, 1)
+  kept_end_is_outside_the_head(row, end, 1, 1)
+  if size < row.size {
+    prove all[..size] == row[..size] and all[size..] == row[size..] + kept(end)
+    kept_end_is_outside_the_tail(
+      key,
+      row[size..],
+      end,
+      Packed { hash: salt },
+      tail_stream(key, salt, permuted),
+    )
+  } else {
+    prove all[..all.size] == all and row[..size] == row
+    kept_end_is_outside_the_head(row, end, permuted.left, permuted.right)
+  }
+
+  prove pair_of(key, salt, all) == pair_of(key, salt, row)
+  unfold replaced(key, salt, all)
+  unfold replaced(key, salt, row)
+}
+
+pub proof fn kept_start_plays_no_part(key: Key, salt: u64, start: [u8], read: [Place]) {
+  claim replaced(key, salt, keep_leading_zeros(kept(start) + read))
+    == kept(start) + replaced(key, salt, keep_leading_zeros(read))
+
+  row = keep_leading_zeros(read)
+  (all, size) = (kept(start) + row, head_size(row, 1, 1))
+  permuted = cipher.permute(key, pair_of(key, salt, row))
+  kept_bytes_are_skipped(start, read, 1, 1)
+  kept_bytes_are_skipped(start, row, 1, 1)
+  kept_bytes_are_skipped(start, row[..size], permuted.left, permuted.right)
+  prove all[..start.size + size] == kept(start) + row[..size]
+    and all[start.size + size..] == row[size..]
+  prove pair_of(key, salt, all) == pair_of(key, salt, row)
+  unfold replaced(key, salt, all)
+  unfold replaced(key, salt, row)
+}

@@ -1,0 +1,445 @@
+// Why each lane gives what `substitution` defines.
+part of lane_identifiers
+
+// `head_size`, by weights.
+spec fn weighed_size(row: [Place], room: Int, other_room: Int) -> Int {
+  claim 0 <= result <= row.size
+
+  if row.size == 0 { return 0 }
+  if row[0].is_kept { return 1 + weighed_size(row[1..], room, other_room) }
+  needed = min(row[0].radix + 13, 33)
+  if room < needed { 0 } else { 1 + weighed_size(row[1..], other_room, room - needed) }
+}
+
+// How many symbols of each radix a half holds.
+spec data Counts { nines: Int = 0, tens: Int = 0, letters: Int = 0 }
+
+spec fn Counts.room(self) -> Int { half_room - 22 * @nines - 23 * @tens - 33 * @letters }
+
+spec fn Counts.radix(self) -> Int { 9.power(@nines) * 10.power(@tens) * 26.power(@letters) }
+
+spec fn Counts.fit(self) -> Bool {
+  0 <= @nines <= 1 and @tens >= 0 and @letters >= 0 and @room() >= 0
+}
+
+proof fn weights_match_products(nines: Int, tens: Int, letters: Int) {
+  require 0 <= nines <= 1, 0 <= tens <= 10, 0 <= letters <= 7
+
+  spec counts = Counts { nines, tens, letters }
+  claim (counts.room() >= 0) == (counts.radix() <= u32.max_value()) by {
+    cases nines, tens, letters
+  }
+}
+
+spec fn is_ascii(row: [Place]) -> Bool {
+  every place in row { place.is_kept or place.radix is 10 | 26 }
+}
+
+proof fn weights_find_the_tail(row: [Place], half: Counts, other: Counts) {
+  require is_ascii(row), half.fit(), other.fit()
+  claim weighed_size(row, half.room(), other.room()) == head_size(row, half.radix(), other.radix())
+
+  if row.size == 0 { return }
+  if row[0].is_kept {
+    weights_find_the_tail(row[1..], half, other)
+  } else {
+    grown = if row[0].radix == 10 {
+      Counts { ..half, tens: half.tens + 1 }
+    } else {
+      Counts { ..half, letters: half.letters + 1 }
+    }
+
+    prove grown.radix() == half.radix() * row[0].radix by { cases row[0].radix == 10 }
+    weights_match_products(grown.nines, grown.tens, grown.letters)
+    if grown.fit() { weights_find_the_tail(row[1..], other, grown) }
+  }
+}
+
+proof fn weights_find_the_tail_after_zeros(read: [Place]) {
+  require is_ascii(read)
+
+  spec row = keep_leading_zeros(read)
+  claim weighed_size(row, half_room, half_room) == head_size(row, 1, 1)
+  claim every at in head_size(row, 1, 1)..row.size { row[at].radix != 9 }
+
+  if read.size == 0 { return }
+  if read[0].is_kept or substitution.is_zero(read[0]) {
+    weights_find_the_tail_after_zeros(read[1..])
+    prove row[1..] == keep_leading_zeros(read[1..]) and row[0].is_kept
+  } else {
+    radix = row[0].radix
+    first = Counts { nines: Int(radix == 9), tens: 0, letters: Int(radix == 26) }
+    counts = Counts { ..first, tens: Int(radix == 10) }
+    prove counts.radix() == radix and Counts {}.radix() == 1 by { cases radix == 9, radix == 10 }
+    weights_find_the_tail(read[1..], Counts {}, counts)
+    prove row[1..] == read[1..] and not row[0].is_kept
+  }
+
+  prove every at in 1..row.size { row[at] == row[1..][at - 1] }
+}
+
+// What `find_tails` knows of a lane, when it has come to `at`.
+spec fn is_measured(read: [Place], at: Int, tail: Int, room: Int, other_room: Int) -> Bool {
+  opaque
+
+  row = keep_leading_zeros(read)
+  0 <= at <= read.size
+    and room <= half_room
+    and other_room <= half_room
+    and (other_room == half_room) == substitution.is_leading(read, at)
+    and (tail < at or tail == row.size)
+    and weighed_size(row, half_room, half_room)
+      == if tail < at { tail } else { at + weighed_size(row[at..], room, other_room) }
+}
+
+proof fn measuring_begins(read: [Place]) {
+  claim is_measured(read, 0, read.size, half_room, half_room)
+
+  unfold is_measured(read, 0, read.size, half_room, half_room)
+  prove keep_leading_zeros(read)[0..] == keep_leading_zeros(read)
+}
+
+proof fn measuring_goes_on(read: [Place], at: Int, tail: Int, room: Int, other_room: Int) {
+  require 0 <= at < read.size, is_measured(read, at, tail, room, other_room)
+
+  spec place = keep_leading_zeros(read)[at]
+  spec needed = min(place.radix + 13, 33)
+  claim place == if other_room == half_room { substitution.as_leading(read[at]) } else { read[at] }
+  claim if place.is_kept {
+    is_measured(read, at + 1, tail, room, other_room)
+  } else {
+    is_measured(
+      read,
+      at + 1,
+      if room < needed { min(tail, at) } else { tail },
+      other_room,
+      max(room - needed, 0),
+    )
+  }
+
+  unfold is_measured(read, at, tail, room, other_room)
+  unfold is_measured(read, at + 1, tail, room, other_room)
+  unfold is_measured(
+    read,
+    at + 1,
+    if room < needed { min(tail, at) } else { tail },
+    other_room,
+    max(room - needed, 0),
+  )
+  substitution.leading_zeros_by_place(read, at)
+  prove keep_leading_zeros(read)[at..][1..] == keep_leading_zeros(read)[at + 1..]
+  prove substitution.is_leading(read, at + 1)
+    == (substitution.is_leading(read, at) and place.is_kept)
+}
+
+proof fn measuring_ends(read: [Place], tail: Int, room: Int, other_room: Int) {
+  require is_ascii(read), is_measured(read, read.size, tail, room, other_room)
+
+  spec row = keep_leading_zeros(read)
+  claim tail == head_size(row, 1, 1) and every at in tail..row.size { row[at].radix != 9 }
+
+  unfold is_measured(read, read.size, tail, room, other_room)
+  weights_find_the_tail_after_zeros(read)
+}
+
+// The places from `at` up to `end`, if there are any.
+spec fn between(row: [Place], at: Int, end: Int) -> [Place] {
+  opaque
+
+  claim if at >= end { result == [] }
+
+  if 0 <= at < end <= row.size { row[at..end] } else { [] }
+}
+
+proof fn first_between(row: [Place], at: Int, end: Int) {
+  claim if 0 <= at < end <= row.size {
+    between(row, at, end).size > 0
+      and between(row, at, end)[0] == row[at]
+      and between(row, at, end)[1..] == between(row, at + 1, end)
+  }
+
+  unfold between(row, at, end)
+  unfold between(row, at + 1, end)
+}
+
+// The rest of `whole`, from `at` on, is what these halves deal out.
+spec fn is_dealing(
+  row: [Place],
+  at: Int,
+  tail: Int,
+  half: Int,
+  other: Int,
+  whole: [Place],
+) -> Bool {
+  opaque
+
+  at >= tail
+    or (0 <= at and whole.size == tail and whole[at..] == deal(between(row, at, tail), half, other))
+}
+
+proof fn dealing_begins(row: [Place], tail: Int, left: Int, right: Int) {
+  require 0 <= tail <= row.size
+  claim is_dealing(row, 0, tail, left, right, deal(row[..tail], left, right))
+
+  unfold is_dealing(row, 0, tail, left, right, deal(row[..tail], left, right))
+  unfold between(row, 0, tail)
+}
+
+proof fn dealing_goes_on(row: [Place], at: Int, tail: Int, half: Int, other: Int, whole: [Place]) {
+  require 0 <= at < row.size,
+    tail <= row.size,
+    half >= 0,
+    is_dealing(row, at, tail, half, other, whole)
+  claim at >= tail or (whole.size == tail and whole[at].digit == half % row[at].radix)
+  claim if at >= tail or row[at].is_kept {
+    is_dealing(row, at + 1, tail, half, other, whole)
+  } else {
+    is_dealing(row, at + 1, tail, other, half / row[at].radix, whole)
+  }
+
+  unfold is_dealing(row, at, tail, half, other, whole)
+  unfold is_dealing(row, at + 1, tail, half, other, whole)
+  unfold is_dealing(row, at + 1, tail, other, half / row[at].radix, whole)
+  first_between(row, at, tail)
+  if at < tail {
+    prove whole[at..][0] == whole[at] and whole[at..][1..] == whole[at + 1..]
+  }
+}
+
+spec fn dealt_head(values: Sheet, tails: Row, pairs: Pairs, k: Lane) -> [Place] {
+  deal(values.column(k)[..min(tails[k], values.width)], pairs.left[k], pairs.right[k])
+}
+
+spec fn dealt_digit(values: Sheet, tails: Row, pairs: Pairs, at: Int, k: Lane) -> Int {
+  if at < 0 or at >= values.width { return 0 }
+  if at < tails[k] {
+    dealt_head(values, tails, pairs, k)[at].digit
+  } else {
+    values.rows[at].digit[k]
+  }
+}
+
+// The rest of `whole`, from `at` on, is what this stream makes of the tail.
+spec fn is_shifting(
+  key: Key,
+  row: [Place],
+  at: Int,
+  tail: Int,
+  stream: Stream,
+  whole: [Place],
+) -> Bool {
+  opaque
+
+  from = max(at, tail)
+  0 <= tail
+    and from <= row.size
+    and whole.size == row.size - tail
+    and whole[from - tail..] == shift(key, row[from..], stream)
+}
+
+proof fn shifting_goes_on(
+  key: Key,
+  row: [Place],
+  at: Int,
+  tail: Int,
+  stream: Stream,
+  whole: [Place],
+) {
+  require 0 <= at < row.size,
+    stream.used <= u32.max_value(),
+    is_shifting(key, row, at, tail, stream, whole)
+
+  spec drawn = stream.draw(key, if at < tail { 1 } else { row[at].radix })
+  spec sum = row[at].digit + drawn.0
+  claim is_shifting(key, row, at + 1, tail, drawn.1, whole) and whole.size == row.size - tail
+  claim if at < tail {
+    drawn.0 == 0
+  } else {
+    whole[at - tail].digit == if sum >= row[at].radix { sum - row[at].radix } else { sum }
+  }
+
+  unfold is_shifting(key, row, at, tail, stream, whole)
+  unfold is_shifting(key, row, at + 1, tail, drawn.1, whole)
+  prove stream.draw(key, 1).1 == stream by { unfold stream.draw(key, 1) }
+  if at >= tail {
+    prove row[at..][1..] == row[at + 1..]
+    prove whole[at - tail..][0] == whole[at - tail]
+      and whole[at - tail..][1..] == whole[at + 1 - tail..]
+  }
+}
+
+spec fn shifted_tail(
+  key: Key,
+  salt: u64,
+  values: Sheet,
+  tails: Row,
+  pairs: Pairs,
+  k: Lane,
+) -> [Place] {
+  stream = Stream.new(key, substitution.mixed(salt, pairs.left[k], pairs.right[k]))
+  shift(key, values.column(k)[min(tails[k], values.width)..], stream)
+}
+
+spec fn shifted_digit(
+  key: Key,
+  salt: u64,
+  values: Sheet,
+  tails: Row,
+  pairs: Pairs,
+  at: Int,
+  k: Lane,
+) -> Int {
+  if at < 0 or at >= values.width { return 0 }
+  if at < tails[k] { return values.rows[at].digit[k] }
+  shifted_tail(key, salt, values, tails, pairs, k)[at - tails[k]].digit
+}
+
+spec fn chained(
+  key: Key,
+  word: Words,
+  word_radix: Words,
+  chosen: u64,
+  hashes: Words,
+  k: Lane,
+) -> u64 {
+  if cells.has(chosen, k) {
+    cipher.word_hash(key, hashes[k] ^ word_radix[k], word[k])
+  } else {
+    hashes[k]
+  }
+}
+
+// A lane's digest so far. A full word waits to be hashed until the end of its 13 rows.
+spec data Packing { hash: u64, full: u64, full_radix: u64, word: u64, word_radix: u64 }
+
+spec fn packing(
+  hashes: Words,
+  full: Words,
+  full_radix: Words,
+  word: Words,
+  radix: Words,
+  k: Lane,
+) -> Packing {
+  Packing {
+    hash: hashes[k],
+    full: full[k],
+    full_radix: full_radix[k],
+    word: word[k],
+    word_radix: radix[k],
+  }
+}
+
+spec fn Packing.packed(self, key: Key) -> Packed {
+  hash = if @full_radix == 0 { @hash } else { cipher.word_hash(key, @hash ^ @full_radix, @full) }
+  Packed { hash, word: @word, word_radix: @word_radix }
+}
+
+spec fn Packing.add(self, radix: u8, digit: u8) -> Packing {
+  if radix > 1 and @word_radix > u64.max_value() / if radix == 10 { 10 } else { 26 } {
+    return Packing {
+      hash: @hash,
+      full: @word,
+      full_radix: @word_radix,
+      word: digit,
+      word_radix: radix,
+    }
+  }
+
+  Packing {
+    ..self,
+    word: @word +% @word_radix *% u64(digit),
+    word_radix: @word_radix *% u64(radix),
+  }
+}
+
+spec fn Packing.has_room(self, rows: Int) -> Bool {
+  @word_radix >= 1 and (@full_radix == 0 or @word_radix <= 26.power(rows))
+}
+
+spec fn is_packing(key: Key, salt: u64, row: [Place], at: Int, start: Int, packed: Packed) -> Bool {
+  pack(key, between(row, max(at, start), row.size), packed)
+    == pack(key, between(row, start, row.size), Packed { hash: salt })
+}
+
+proof fn packing_goes_on(
+  key: Key,
+  salt: u64,
+  row: [Place],
+  at: Int,
+  start: Int,
+  state: Packing,
+  rows: Int,
+  radix: u8,
+  digit: u8,
+) {
+  require 0 <= at < row.size, 0 <= rows < 13, state.has_room(rows), radix is 1 | 10 | 26
+  require if at < start {
+    radix == 1 and digit == 0
+  } else {
+    radix == row[at].radix and digit == row[at].digit
+  }
+
+  require is_packing(key, salt, row, at, start, state.packed(key))
+  claim state.add(radix, digit).has_room(rows + 1)
+  claim is_packing(key, salt, row, at + 1, start, state.add(radix, digit).packed(key))
+
+  prove 1 <= 26.power(rows) <= u64.max_value() / 26 by { cases rows }
+
+  first_between(row, at, row.size)
+  prove state.add(radix, digit).packed(key)
+      == if at < start { state.packed(key) } else { state.packed(key).add(key, row[at]) } by {
+    cases radix == 1, radix == 10
+  }
+}
+
+proof fn lane_is_replaced(key: Key, salt: u64, row: [Place], permuted: Pair, found: [Place]) {
+  spec tail = head_size(row, 1, 1)
+
+  require permuted == cipher.permute(key, substitution.pair_of(key, salt, row)),
+    places.same_shape(found, row)
+  require every at in 0..tail {
+    found[at].digit == deal(row[..tail], permuted.left, permuted.right)[at].digit
+  }
+
+  require every at in tail..row.size {
+    found[at].digit
+      == shift(key, row[tail..], substitution.tail_stream(key, salt, permuted))[at - tail].digit
+  }
+
+  claim found == substitution.replaced(key, salt, row)
+
+  unfold substitution.replaced(key, salt, row)
+  prove every at in 0..row.size { found[at] == substitution.replaced(key, salt, row)[at] }
+}
+
+proof fn steps_replace_a_lane(
+  key: Key,
+  salt: u64,
+  pairs: Pairs,
+  tails: Row,
+  found: Sheet,
+  dealt: Sheet,
+  shifted: Sheet,
+  k: Lane,
+) {
+  spec row = found.column(k)
+  spec permuted = cipher.permute(key, substitution.pair_of(key, salt, row))
+
+  require tails[k] == head_size(row, 1, 1), found.is_sound(k, tails[k]), pairs.lane(k) == permuted
+  require dealt.has_shape_of(found), shifted.has_shape_of(dealt)
+  require every at in 0..found.width {
+    dealt.rows[at].digit[k] == dealt_digit(found, tails, pairs, at, k)
+  }
+
+  require every at in 0..found.width {
+    shifted.rows[at].digit[k] == shifted_digit(key, salt, dealt, tails, pairs, at, k)
+  }
+
+  claim shifted.is_sound(k, shifted.width)
+    and shifted.column(k) == substitution.replaced(key, salt, row)
+
+  prove dealt.column(k)[tails[k]..] == row[tails[k]..]
+  prove every at in 0..found.width { dealt.rows[at].is_sound(k) }
+  prove every at in 0..found.width { shifted.rows[at].is_sound(k) }
+  lane_is_replaced(key, salt, row, permuted, shifted.column(k))
+}
