@@ -129,6 +129,10 @@ pub inline fn Spans.end(self, lane: Lane) -> Int { Int(@starts[lane]) + @sizes[l
 
 // The lanes that don't hold a string mean nothing afterward.
 pub simd fn Spans.drop_quotes(edit self) {
+  claim @count == old @count and every k in 0..lanes {
+    @starts[k] == (old @starts)[k] +% 1 and @sizes[k] == (old @sizes)[k] -% 2
+  }
+
   for k in 0..lanes { (@starts[k], @sizes[k]) = (@starts[k] +% 1, @sizes[k] -% 2) }
 }
 

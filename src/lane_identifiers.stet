@@ -2,11 +2,12 @@
 part proofs/lane_identifiers
 
 import masks
-import ./cells { Lane, LaneCount, Words, lanes }
+import ./cells { Lane, LaneCount, Spans, Words, lanes }
 import ./cipher { Key, LaneDraws, Pair, Pairs, Stream }
 import ./identifiers
 import ./places { Place }
 import ./sheet { Row, Sheet, Width }
+import ./symbols
 import ./substitution { Gathered, Packed, deal, gather, head_size, keep_leading_zeros, pack, shift }
 
 // A half has room for symbols whose weights add up to this. A weight is about seven times the
@@ -15,7 +16,37 @@ const half_room: u8 = 223
 
 inline fn weight(radix: u8) -> u8 { min(radix + 13, 33) }
 
-pub simd fn substitute(key: Key, salt: u64, count: LaneCount, edit values: Sheet) {
+// Substitutes the `wanted` values that fit on a sheet, and returns which those are.
+pub fn substitute_spans(
+  key: Key,
+  salt: u64,
+  spans: Spans,
+  are_texts: Bool,
+  wanted: u64,
+  edit scratch: Sheet,
+  edit window: [u8],
+) -> u64 {
+  require cells.is_window(window)
+  claim every k in 0..lanes { cells.has(wanted, k) or not cells.has(result, k) }
+  claim if spans.are_apart() and (not are_texts or spans.are_quoted(wanted, old window)) {
+    substitution.are_substituted(key, salt, spans, result, old window, window)
+  }
+
+  var inside = spans
+  if are_texts { inside.drop_quotes() }
+  scratch.read_spans(inside, wanted, window)
+  if scratch.held == 0 { return 0 }
+  spec read = scratch
+  substitute(key, salt, spans.count, edit scratch)
+  scratch.write_spans(inside, proof_only(spans), edit window)
+  proof if spans.are_apart() and (not are_texts or spans.are_quoted(wanted, old window)) {
+    lanes_are_written(key, salt, spans, inside, Int(are_texts), read, scratch, old window, window)
+  }
+
+  scratch.held
+}
+
+simd fn substitute(key: Key, salt: u64, count: LaneCount, edit values: Sheet) {
   proved require every k in 0..lanes { values.is_sound(k, 0) }
   claim values.is_like(old values)
   claim every k in 0..count {

@@ -4,10 +4,15 @@ import ./columns { salt, test_key }
 fn check(values: [Text]) {
   var on_sheet = Sheet.new()
   results = columns.rewritten(values, (edit text, found) => {
-    on_sheet.read(found.spans.sizes, found.spans.used(), reach => found.spans.load(text, reach))
-    substitute(test_key, salt, found.spans.count, edit on_sheet)
-    on_sheet.write((reach, changes) => found.spans.flip(edit text, reach, changes))
-    on_sheet.held
+    substitute_spans(
+      test_key,
+      salt,
+      found.spans,
+      false,
+      found.spans.used(),
+      edit on_sheet,
+      edit text,
+    )
   })
 
   for index, value in values {

@@ -38,3 +38,15 @@ pub proof fn kept_bytes_spell_themselves(bytes: [u8], rest: [Place]) {
     prove (kept(bytes) + rest)[1..] == kept(bytes[1..]) + rest
   }
 }
+
+pub proof fn one_byte_each(row: [Place]) {
+  claim spell(row).size >= row.size
+  claim if spell(row).size == row.size {
+    every at, place in row { spell(row)[at] == place.first + place.digit }
+  }
+
+  if row.size > 0 {
+    one_byte_each(row[1..])
+    prove every at in 1..row.size { row[at] == row[1..][at - 1] }
+  }
+}

@@ -220,21 +220,22 @@ fn Rewriter.substitute_identifiers(
   spans: Spans,
   wanted: u64,
 ) -> u64 {
-  var inside = spans
-  if column.kind is :text {
-    inside.drop_quotes()
-  } else {
+  are_texts = column.kind is :text
+  if not are_texts {
     cells.each_of(wanted, k => {
       if not column.accepts(window[spans.starts[k]..spans.end(k)]) { fail SomeBadValue {} }
     })
   }
 
-  edit values = @sheet.value
-  values.read(inside.sizes, wanted, reach => inside.load(window, reach))
-  if values.held == 0 { return 0 }
-  lane_identifiers.substitute(@key, salt, spans.count, edit values)
-  values.write((reach, changes) => inside.flip(edit window, reach, changes))
-  values.held
+  lane_identifiers.substitute_spans(
+    @key,
+    salt,
+    spans,
+    are_texts,
+    wanted,
+    edit @sheet.value,
+    edit window,
+  )
 }
 
 // A short dump never needs one.

@@ -64,6 +64,13 @@ pub spec fn Spans.are_apart(self) -> Bool {
   }
 }
 
+pub spec fn Spans.are_quoted(self, chosen: u64, window: [u8]) -> Bool {
+  every k in 0..@count {
+    not has(chosen, k)
+      or (@sizes[k] >= 2 and window.get(@starts[k]) == '\'' and window.get(@end(k) - 1) == '\'')
+  }
+}
+
 pub spec fn Spans.cover(self, at: Int) -> Bool {
   any k in 0..@count { @starts[k] <= at < @end(k) }
 }

@@ -443,3 +443,118 @@ proof fn steps_replace_a_lane(
   prove every at in 0..found.width { shifted.rows[at].is_sound(k) }
   lane_is_replaced(key, salt, row, permuted, shifted.column(k))
 }
+
+proof fn lane_changes_to_its_substitute(
+  key: Key,
+  salt: u64,
+  read: Sheet,
+  done: Sheet,
+  k: Lane,
+  text: [u8],
+) {
+  require read.holds(k, text),
+    cells.has(read.held, k),
+    done.is_like(read),
+    done.is_sound(k, done.width)
+  require done.column(k) == substitution.replaced(key, salt, keep_leading_zeros(read.column(k)))
+
+  spec made_up = substitution.substitute(key, salt, text)
+  claim made_up.size == text.size
+  claim every at, byte in text { byte ^ done.change(at, k) == made_up[at] } by {
+    unfold done.change(at, k)
+  }
+
+  claim every at in text.size..done.width { done.change(at, k) == 0 } by {
+    unfold done.change(at, k)
+  }
+
+  after = read.text(k, read.width)[text.size..]
+  row = substitution.replaced(key, salt, substitution.places_of(text))
+  symbols.ascii_is_read_by_bytes(text, 0)
+  prove text[0..] == text
+  prove read.column(k) == symbols.read(text) + places.kept(after)
+  substitution.kept_end_plays_no_part(key, salt, symbols.read(text), after)
+  substitution.a_value_keeps_its_shape(key, salt, text)
+  unfold substitution.substitute(key, salt, text)
+  places.one_byte_each(row)
+  prove every at in 0..done.width {
+    done.rows[at].first[k] + done.rows[at].digit[k]
+      == if at < text.size { made_up[at] } else { read.rows[at].bytes[k] }
+  } by {
+    prove done.column(k)[at] == (row + places.kept(after))[at]
+  }
+
+  prove every at in text.size..done.width {
+    done.rows[at].first[k] +% done.rows[at].digit[k] == done.rows[at].bytes[k]
+  }
+
+  prove every byte: u8 { byte ^ byte == 0 }
+}
+
+// `inside` is what's left of the held values without their quotes, if they have any.
+proof fn lanes_are_written(
+  key: Key,
+  salt: u64,
+  values: Spans,
+  inside: Spans,
+  quote: Int,
+  read: Sheet,
+  done: Sheet,
+  before: [u8],
+  after: [u8],
+) {
+  require values.are_apart(),
+    inside.count == values.count,
+    before.size >= cells.window_size,
+    done.is_like(read)
+  require quote == 0 or (quote == 1 and values.are_quoted(read.held, before))
+  require every k in 0..values.count {
+    if cells.has(read.held, k) {
+      inside.starts[k] == values.starts[k] + quote
+        and inside.end(k) == values.end(k) - quote
+        and read.holds(k, inside.text(before, k))
+    }
+  }
+
+  require every k in 0..values.count {
+    done.is_sound(k, done.width)
+      and done.column(k) == substitution.replaced(key, salt, keep_leading_zeros(read.column(k)))
+  }
+
+  require if done.stays_within(inside, values) {
+    done.is_written(done.width, inside, values, before, after)
+  }
+
+  claim substitution.are_substituted(key, salt, values, read.held, before, after)
+
+  prove every k in 0..values.count {
+    every at in 0..done.width {
+      done.change(at, k) == 0 or values.starts[k] <= inside.starts[k] + at < values.end(k)
+    }
+  } by {
+    lane_changes_to_its_substitute(key, salt, read, done, k, inside.text(before, k))
+  }
+
+  prove done.is_written(done.width, inside, values, before, after)
+  prove every k in 0..values.count {
+    cells.has(read.held, k) or values.text(after, k) == values.text(before, k)
+  }
+
+  prove every k in 0..values.count {
+    if cells.has(read.held, k) {
+      values.text(after, k) == substitution.substitute(key, salt, values.text(before, k))
+    }
+  } by {
+    (text, original, written) =
+      (inside.text(before, k), values.text(before, k), values.text(after, k))
+    made_up = substitution.substitute(key, salt, text)
+    lane_changes_to_its_substitute(key, salt, read, done, k, text)
+    prove every at, byte in original { written[at] == byte ^ done.change(at - quote, k) }
+    prove every at in 0..text.size { written[at + quote] == made_up[at] }
+    prove written[quote..written.size - quote] == made_up
+    if quote == 1 {
+      substitution.quotes_play_no_part(key, salt, text)
+      prove original == "'" + (text + "'") and written == "'" + (made_up + "'")
+    }
+  }
+}

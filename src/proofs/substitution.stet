@@ -330,3 +330,30 @@ pub proof fn kept_start_plays_no_part(key: Key, salt: u64, start: [u8], read: [P
   unfold replaced(key, salt, all)
   unfold replaced(key, salt, row)
 }
+
+pub proof fn quotes_play_no_part(key: Key, salt: u64, inside: [u8]) {
+  require symbols.is_ascii_up_to(inside, inside.size)
+  claim substitute(key, salt, "'" + (inside + "'")) == "'" + (substitute(key, salt, inside) + "'")
+
+  quote = "'".bytes
+  symbols.quotes_are_kept(inside)
+  kept_start_plays_no_part(key, salt, quote, symbols.read(inside) + kept(quote))
+  kept_end_plays_no_part(key, salt, symbols.read(inside), quote)
+  row = replaced(key, salt, places_of(inside))
+  places.kept_bytes_spell_themselves(quote, row + kept(quote))
+  kept_end_spells_itself(row, quote)
+  unfold substitute(key, salt, "'" + (inside + "'"))
+  unfold substitute(key, salt, inside)
+}
+
+proof fn kept_end_spells_itself(row: [Place], end: [u8]) {
+  claim spell(row + kept(end)) == spell(row) + end
+
+  if row.size == 0 {
+    places.kept_bytes_spell_themselves(end, [])
+    prove row + kept(end) == kept(end) + []
+  } else {
+    kept_end_spells_itself(row[1..], end)
+    prove (row + kept(end))[1..] == row[1..] + kept(end)
+  }
+}

@@ -188,6 +188,11 @@ pub spec fn is_escaped(text: [u8], at: Int) -> Bool {
   0 < at <= text.size and text[at - 1] == '\\' and not is_escaped(text, at - 1)
 }
 
+// An escaped byte is kept whatever it is, so it doesn't count.
+pub spec fn is_ascii_up_to(text: [u8], end: Int) -> Bool {
+  every at in 0..min(end, text.size) { text[at] < 0x80 or is_escaped(text, at) }
+}
+
 pub spec fn place_at(text: [u8], at: Int) -> Place {
   require 0 <= at < text.size
 
@@ -197,7 +202,7 @@ pub spec fn place_at(text: [u8], at: Int) -> Place {
 // In ASCII there's a place for each byte, which is how the lanes see a value.
 pub proof fn ascii_is_read_by_bytes(text: [u8], from: Int) {
   require 0 <= from <= text.size, from == text.size or not is_escaped(text, from)
-  require every byte in text { byte < 0x80 }
+  require is_ascii_up_to(text, text.size)
   decreases text.size - from
 
   spec row = read(text[from..])
@@ -213,4 +218,19 @@ pub proof fn ascii_is_read_by_bytes(text: [u8], from: Int) {
   prove row.size == text.size - from and row[end - from..] == read(text[end..])
   prove every n in 0..end - from { row[n] == place_at(text, from + n) }
   prove every n in end - from..row.size { row[n] == read(text[end..])[n - (end - from)] }
+}
+
+pub proof fn quotes_are_kept(inside: [u8]) {
+  require is_ascii_up_to(inside, inside.size)
+  claim read("'" + (inside + "'")) == kept("'") + (read(inside) + kept("'"))
+
+  closed = inside + "'"
+  prove every at in 0..=inside.size { is_escaped(closed, at) == is_escaped(inside, at) }
+  ascii_is_read_by_bytes(inside, 0)
+  ascii_is_read_by_bytes(closed, 0)
+  prove inside[0..] == inside and closed[0..] == closed
+  prove read(closed) == read(inside) + kept("'")
+  unfold read("'" + closed)
+  unfold place_of('\'')
+  prove ("'" + closed)[1..] == closed and ("'" + closed)[..1] == "'"
 }
