@@ -1,6 +1,8 @@
 // Checks each value in a batch, and applies its column's rule in place.
 //
 // It takes 64 rows of a table at a time, and goes through them a column at a time.
+import masks
+import time
 import ./aliases
 import ./blanks
 import ./calendar { Calendar, Days }
@@ -18,17 +20,59 @@ import ./schema { Column }
 import ./sheet { Sheet }
 import ./shelf { Shelf }
 import ./splitter { Batch }
+import ./substitution { places_of }
 
 // With fewer values than this, it's quicker to take them one at a time.
 const min_lanes = 8
 
+spec fn is_substitute(key: Key, salt: u64, is_date: Bool, original: [u8], made_up: [u8]) -> Bool {
+  if is_date { return dates.is_substitute(key, salt, original, made_up) }
+  made_up == substitution.substitute(key, salt, original)
+}
+
 // A value that waits in the text for its substitute, which has the same size.
 type Slot { start: Int, end: Int, salt: u64, is_date: Bool }
+
+spec fn Slot.text(self, text: [u8]) -> [u8] {
+  if 0 <= @start <= @end <= text.size { text[@start..@end] } else { [] }
+}
+
+spec fn Slot.has_pair(self, key: Key, value: [u8], pair: Pair) -> Bool {
+  if @is_date {
+    return time.parsed_date(value) is some(date) and pair == dates.pair_of(@salt, date)
+  }
+
+  pair == substitution.pair_of(key, @salt, places_of(value))
+}
+
+fn Slot.write(self, key: Key, pair: ProofOnly<Pair>, permuted: Pair, edit value: [u8]) {
+  claim if @has_pair(key, old value, pair) and permuted == cipher.permute(key, pair) {
+    is_substitute(key, @salt, @is_date, old value, value)
+  }
+
+  if @is_date {
+    proof if time.parsed_date(value) is some(date) {
+      dates.a_date_keeps_its_year(key, @salt, date)
+      unfold dates.substitute(key, @salt, date)
+    }
+
+    dates.write(permuted, edit value)
+  } else {
+    proof unfold substitution.substitute(key, @salt, value)
+    proof unfold substitution.replaced(key, @salt, places_of(value))
+    identifiers.write(key, @salt, permuted, edit value)
+  }
+}
 
 // A batch's substitutes are worked out together, so that they can fill the cipher's lanes.
 type Pending { key: Key, slots: List<Slot> = [], pairs: List<Pair> = [] }
 
 inline fn Pending.add(edit self, slot: Slot, value: [u8]) {
+  claim @key == old @key and @slots == old @slots + [slot]
+  claim @pairs.last() is some(pair)
+    and @pairs == old @pairs + [pair]
+    and slot.has_pair(@key, value, pair)
+
   @slots.push(slot)
   @pairs.push(
     if slot.is_date {
@@ -39,14 +83,49 @@ inline fn Pending.add(edit self, slot: Slot, value: [u8]) {
   )
 }
 
+spec fn Pending.has(self, start: Int, end: Int, salt: u64, is_date: Bool) -> Bool {
+  any slot in @slots {
+    (slot.start, slot.end, slot.salt, slot.is_date) == (start, end, salt, is_date)
+  }
+}
+
+// The slots don't overlap, and still hold the values that they were added with.
+spec fn Pending.is_waiting_in(self, text: [u8]) -> Bool {
+  @pairs.size == @slots.size and every n, slot in @slots {
+    slot.has_pair(@key, slot.text(text), @pairs[n])
+      and every m in 0..n { @slots[m].end <= slot.start or slot.end <= @slots[m].start }
+  }
+}
+
 fn Pending.substitute_all(edit self, edit output: [u8]) {
+  claim @key == old @key
+
+  // Every value that was handed over gets its substitute.
+  claim if (old self).is_waiting_in(old output) {
+    every slot in old @slots {
+      is_substitute(@key, slot.salt, slot.is_date, slot.text(old output), slot.text(output))
+    }
+  }
+
+  spec is_waiting = @is_waiting_in(output)
   cipher.permute_all(@key, edit @pairs)
   for index, slot in @slots {
-    edit value = output[slot.start..slot.end]
-    if slot.is_date {
-      dates.write(@pairs[index], edit value)
-    } else {
-      identifiers.write(@key, slot.salt, @pairs[index], edit value)
+    invariant if is_waiting {
+      every n, each in @slots {
+        (before, after) = (each.text(old output), each.text(output))
+        if n < index {
+          is_substitute(@key, each.salt, each.is_date, before, after)
+        } else {
+          after == before
+        }
+      }
+    }
+
+    spec earlier = output
+    permuted = @pairs[index]
+    slot.write(@key, proof_only((old @pairs)[index]), permuted, edit output[slot.start..slot.end])
+    prove if is_waiting {
+      every n, each in @slots { n == index or each.text(output) == each.text(earlier) }
     }
   }
 
@@ -69,6 +148,12 @@ pub type Rewriter {
   round_tables: Shelf<RoundTables> = Shelf.new(),
   calendars: Shelf<Calendar> = Shelf.new(),
 }
+  // Every table is for this key, and for the group that it's shelved under.
+  claim @pending.key == @key
+  claim every each in @round_tables.entries {
+    each.table.key == @key and each.table.salt == each.salt
+  }
+  claim every each in @calendars.entries { each.table.key == @key and each.table.salt == each.salt }
 
 // Columns aren't checked in the dump's order, so this value may not be the first bad one.
 type SomeBadValue {}
@@ -133,14 +218,55 @@ fn Rewriter.rewrite_columns(edit self, edit text: [u8], rules: [Rule], salts: [u
   (from, to) = (@rows.window_start, @rows.window_start + window_size + padding)
   for column, rule in rules {
     values = @rows.next(text[from..to])
-    rest = @rewrite_cells(edit text[from..to], from, rule, salts[column], values)
-    cells.each_of(rest, k => {
-      (start, end) = (from + values.spans.starts[k], from + values.spans.end(k))
-      @rewrite_value(edit text, rule, salts[column], start, end)
-    })
+    @rewrite_column(edit text, from, rule, salts[column], values)
   }
 
   if edit @dictionary is some(words) { words.catch_up(edit text, edit @sheet.value, lanes) }
+}
+
+fn Rewriter.rewrite_column(
+  edit self,
+  edit text: [u8],
+  from: Int,
+  rule: Rule,
+  salt: u64,
+  values: Cells,
+) {
+  proved require values.spans.are_apart(), 0 <= from <= text.size - window_size - padding
+  spec spans = values.spans
+  spec is_date = rule.column.kind is :date
+  spec before = (old text)[from..from + window_size + padding]
+
+  // Each value in a column that's substituted is NULL, has its substitute, or is waiting for it.
+  claim if succeeds and rule.action is :substitute(_) and values.describe(before) {
+    every k in 0..spans.count {
+      (original, now) =
+        (spans.text(before, k), spans.text(text[from..from + window_size + padding], k))
+      original == "NULL"
+        or is_substitute(old @key, salt, is_date, original, now)
+        or (now == original
+          and @pending.has(from + spans.starts[k], from + spans.end(k), salt, is_date))
+    }
+  }
+
+  var rest = @rewrite_cells(edit text[from..from + window_size + padding], from, rule, salt, values)
+  spec handed_over = rest
+  spec rewritten = text
+  while rest != 0 {
+    invariant if rule.action is :substitute(_) {
+      text == rewritten and every k in 0..lanes {
+        (start, end) = (from + values.spans.starts[k], from + values.spans.end(k))
+        cells.has(rest, k)
+          or not cells.has(handed_over, k)
+          or text.slice(start, end) == "NULL".bytes
+          or @pending.has(start, end, salt, rule.column.kind is :date)
+      }
+    }
+
+    k = masks.first_set_bit(rest)
+    rest = masks.clear_first_set_bit(rest)
+    @rewrite_value(edit text, rule, salt, from + values.spans.starts[k], from + values.spans.end(k))
+  }
 }
 
 // Returns the lanes that have to be taken one at a time.
@@ -153,6 +279,23 @@ fn Rewriter.rewrite_cells(
   values: Cells,
 ) -> u64 {
   proved require values.spans.are_apart()
+  spec spans = values.spans
+  claim @key == old @key
+
+  // A lane only counts as done if it has got its substitute, and the rest are left as they were.
+  claim if succeeds and rule.action is :substitute(_) and values.describe(old window) {
+    spans.keep_all_but(~result, old window, window) and every k in 0..spans.count {
+      cells.has(values.nulls, k)
+        or cells.has(result, k)
+        or is_substitute(
+          @key,
+          salt,
+          rule.column.kind is :date,
+          spans.text(old window, k),
+          spans.text(window, k),
+        )
+    }
+  }
 
   if values.nulls != 0 and not rule.column.is_nullable { fail SomeBadValue {} }
   present = values.spans.used() & ~values.nulls
@@ -182,6 +325,11 @@ fn Rewriter.rewrite_numbers(
   values: Cells,
   places: Int,
 ) -> u64 {
+  claim @key == old @key
+  claim if action is :substitute(_) and values.spans.are_apart() and values.have_signs(old window) {
+    substitution.are_substituted(@key, salt, values.spans, result, old window, window)
+  }
+
   if places >= round_tables.max_digits { return 0 }
   short = Numbers.read(window, values, u16(places))
   if action is :substitute(_) and short.valid != 0 {
@@ -201,6 +349,10 @@ fn Rewriter.rewrite_dates(
   spans: Spans,
 ) -> u64 {
   proved require spans.are_apart()
+  claim @key == old @key
+  claim if action is :substitute(_) {
+    calendar.are_substituted(@key, salt, spans, result, old window, window)
+  }
 
   days = Days.read(window, spans)
   if action is :substitute(_) and days.valid != 0 {
@@ -220,6 +372,17 @@ fn Rewriter.substitute_identifiers(
   spans: Spans,
   wanted: u64,
 ) -> u64 {
+  claim @key == old @key
+  claim if succeeds {
+    every k in 0..lanes { cells.has(wanted, k) or not cells.has(result, k) }
+  }
+
+  claim if succeeds
+      and spans.are_apart()
+      and (column.kind is not :text or spans.are_quoted(wanted, old window)) {
+    substitution.are_substituted(@key, salt, spans, result, old window, window)
+  }
+
   are_texts = column.kind is :text
   if not are_texts {
     cells.each_of(wanted, k => {
@@ -246,6 +409,14 @@ fn Rewriter.words(edit self) -> edit Dictionary {
 
 // The plain way, for any value.
 fn Rewriter.rewrite_value(edit self, edit text: [u8], rule: Rule, salt: u64, start: Int, end: Int) {
+  claim @key == old @key
+  claim if succeeds and rule.action is :substitute(_) {
+    slot = Slot { start, end, salt, is_date: rule.column.kind is :date }
+    text == old text
+      and @pending.slots
+        == old @pending.slots + if text[start..end] == "NULL" { [] } else { [slot] }
+  }
+
   if not rule.column.accepts(text[start..end]) { fail SomeBadValue {} }
   if schema.is_null(text[start..end]) { return }
   match rule.action {

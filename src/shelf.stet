@@ -7,9 +7,9 @@ pub const capacity = 8
 // A table is dropped when this many batches in a row haven't used it.
 pub const max_idle_batches = 32
 
-pub type Shelf<T> { entries: List<Entry<T>> = [] }
+pub type Shelf<T> { pub readonly entries: List<Entry<T>> = [] }
 
-type Entry<T> { salt: u64, idle_batches: Int, table: T }
+pub type Entry<T> { pub readonly salt: u64, idle_batches: Int, pub readonly table: T }
 
 pub fn Shelf.new<T>() -> Shelf<T> { Shelf {} }
 

@@ -54,6 +54,14 @@ pub spec fn Cells.have_signs(self, window: [u8]) -> Bool {
   }
 }
 
+// What the rewriter takes on trust from the scan and from `Rows.next`.
+pub spec fn Cells.describe(self, window: [u8]) -> Bool {
+  is_window(window)
+    and @have_signs(window)
+    and @spans.are_quoted(@strings, window)
+    and every k in 0..@spans.count { not has(@nulls, k) or @spans.text(window, k) == "NULL" }
+}
+
 pub spec fn Spans.text(self, window: [u8], k: Lane) -> [u8] {
   if @end(k) <= window.size { window[@starts[k]..@end(k)] } else { [] }
 }
