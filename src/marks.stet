@@ -3,7 +3,10 @@
 // Vector comparisons turn each block of 64 bytes into masks, with one bit for each byte. Arithmetic
 // on the masks then works out which bytes are escaped and which are quoted. That's done for a whole
 // stretch of blocks at once, with a block in each lane.
+part proofs/marks
+
 import masks
+import ./cells
 
 const block_size = 64
 const blocks = 32
@@ -30,6 +33,81 @@ pub data Scan {
   line_breaks: Int = 0,
   invalid_utf8: Int? = none,
   flaw: (Int, Flaw)? = none,
+}
+
+// These define a scan, a byte at a time. The text is taken to go on with spaces.
+spec fn byte_at(text: [u8], at: Int) -> u8 {
+  if 0 <= at < text.size { text[at] } else { ' ' }
+}
+
+pub spec fn is_blank(byte: u8) -> Bool { byte is ' ' | '\t' | '\r' | '\n' }
+
+spec fn is_punctuation(byte: u8) -> Bool { byte is '(' | ')' | ',' | ';' }
+
+spec fn is_escapable(byte: u8) -> Bool { byte is '\'' | '\\' | 'n' | 'r' | 't' }
+
+spec fn is_escaped(text: [u8], at: Int) -> Bool {
+  at > 0 and byte_at(text, at - 1) == '\\' and not is_escaped(text, at - 1)
+}
+
+spec fn is_quote(text: [u8], at: Int) -> Bool {
+  byte_at(text, at) == '\'' and not is_escaped(text, at)
+}
+
+// An odd number of quotes come before this offset.
+spec fn is_in_quotes(text: [u8], at: Int) -> Bool {
+  at > 0 and is_in_quotes(text, at - 1) != is_quote(text, at - 1)
+}
+
+spec fn is_mark(text: [u8], at: Int) -> Bool {
+  is_punctuation(byte_at(text, at)) and not is_in_quotes(text, at)
+}
+
+spec type Landmark = closing_quote | mark
+
+spec fn is_landmark(text: [u8], landmark: Landmark, at: Int) -> Bool {
+  if landmark is :mark { is_mark(text, at) } else { is_quote(text, at) and is_in_quotes(text, at) }
+}
+
+// There's nothing but space between such a landmark and this offset. The start counts as a mark.
+spec fn follows(text: [u8], landmark: Landmark, at: Int) -> Bool {
+  if at <= 0 { return landmark is :mark }
+  is_landmark(text, landmark, at - 1)
+    or (is_blank(byte_at(text, at - 1)) and follows(text, landmark, at - 1))
+}
+
+spec fn is_flaw(text: [u8], at: Int) -> Bool {
+  byte = byte_at(text, at)
+  (byte < ' ' and (is_in_quotes(text, at) or not is_blank(byte)))
+    or (is_escaped(text, at) and not is_escapable(byte))
+    or (follows(text, :closing_quote, at) and not is_blank(byte) and not is_punctuation(byte))
+}
+
+spec fn marks_before(text: [u8], end: Int) -> [Int] {
+  claim every n, at in result {
+    0 <= at < end and is_mark(text, at) and every m in 0..n { result[m] < at }
+  }
+
+  if end <= 0 { return [] }
+  if is_mark(text, end - 1) {
+    marks_before(text, end - 1) + [end - 1]
+  } else {
+    marks_before(text, end - 1)
+  }
+}
+
+spec fn outline_at(text: [u8], at: Int) -> u8 {
+  if follows(text, :mark, at) { byte_at(text, at) } else { byte_at(text, at) | after_text }
+}
+
+// It stops at the text's first flaw, and has exactly the marks before that.
+pub spec fn Scan.is_of(self, text: [u8]) -> Bool {
+  end = @flaw?.0 else text.size
+  (@flaw is none or (0 <= end < text.size and is_flaw(text, end)))
+    and (every at in 0..end { not is_flaw(text, at) })
+    and @marks == marks_before(text, end)
+    and @outline.size == @marks.size
+    and every n, at in @marks { @outline[n] == outline_at(text, at) }
 }
 
 // What a stretch needs to know about those before it. Each field is 0 or 1.
@@ -69,7 +147,11 @@ fn ByteSet.of(members: [u8]) -> ByteSet {
 
 inline fn ByteSet.has(self, byte: u8) -> Bool { @by_low_bits[byte & 63] == byte }
 
-pub inline fn is_space(byte: u8) -> Bool { space_set.has(byte) }
+pub inline fn is_space(byte: u8) -> Bool {
+  claim result == is_blank(byte) by { sets_are_right(byte) }
+
+  space_set.has(byte)
+}
 
 spec fn bit(mask: u64, k: Int) -> Bool { (mask >> k) & 1 == 1 }
 
@@ -118,6 +200,8 @@ inline fn bytes_after(chosen: u64, spaces: u64, carry: u64) -> (u64, u64) {
 
 // Two masks of 16 take far fewer instructions than one of 32.
 inline fn blocks_where(is_chosen: fn(masks.Lane32) -> Bool) -> u32 {
+  claim every b in 0..blocks { bit(result, b) == is_chosen(b) }
+
   u32(masks.bitmask_x16(b => is_chosen(b))) | (u32(masks.bitmask_x16(b => is_chosen(16 + b))) << 16)
 }
 
@@ -136,8 +220,11 @@ inline fn ripple(starts: u32, passes_on: u32, carry: u64) -> u64 {
 
 inline fn Kinds.read(edit self, stretch: [u8]) {
   require stretch.size == stretch_size
+  claim @describe(stretch, 0)
 
   for b in 0..blocks {
+    invariant every n in 0..b { @sort(n, stretch, n * block_size) }
+
     block = stretch[b * block_size..(b + 1) * block_size]
     @backslashes[b] = masks.bitmask_x64(k => block[k] == '\\')
     @quotes[b] = masks.bitmask_x64(k => block[k] == '\'')
@@ -147,16 +234,37 @@ inline fn Kinds.read(edit self, stretch: [u8]) {
     @controls[b] = masks.bitmask_x64(k => block[k] < ' ')
     @line_breaks[b] = masks.bitmask_x64(k => block[k] == '\n')
     @beyond_ascii[b] = masks.bitmask_x64(k => block[k] >= 0x80)
+    prove every k in 0..block_size { @sorts(b, k, byte_at(stretch, b * block_size + k)) } by {
+      sets_are_right(block[k])
+    }
   }
 }
 
 // The same as `bytes_after`, for a whole stretch.
-inline fn Kinds.after(self, chosen: Masks, edit carry: u64) -> Masks {
+inline fn Kinds.after(
+  self,
+  chosen: Masks,
+  edit carry: u64,
+  text: ProofOnly<List<u8>>,
+  start: ProofOnly<Int>,
+  landmark: ProofOnly<Landmark>,
+) -> Masks {
+  proved require @describe(text, start), all_mean(chosen, :landmark(landmark), text, start)
+  proved require carry == Int(follows(text, landmark, start))
+  claim all_mean(result, :first_after(landmark), text, start)
+  claim carry == Int(follows(text, landmark, start + stretch_size))
+
   carries = ripple(
     blocks_where(b => bytes_after(chosen[b], @spaces[b], 0).1 == 1),
     blocks_where(b => @spaces[b] == u64.max_value()),
     carry,
   )
+
+  prove every b in 0..=blocks {
+    bit(carries, b) == follows(text, landmark, start + b * block_size)
+  } by {
+    searches_carry(self, text, start, landmark, chosen, carries, b)
+  }
 
   carry = (carries >> blocks) & 1
   var found: Masks = [0; blocks]
@@ -164,11 +272,34 @@ inline fn Kinds.after(self, chosen: Masks, edit carry: u64) -> Masks {
     found[b] = bytes_after(chosen[b], @spaces[b], (carries >> b) & 1).0
   }
 
+  prove every b in 0..blocks {
+    found[b] == bytes_after(chosen[b], @spaces[b], (carries >> b) & 1).0
+  }
+
+  prove every b in 0..blocks {
+    means(found[b], :first_after(landmark), text, start + b * block_size)
+  } by {
+    prove (carries >> b) & 1 == u64(follows(text, landmark, start + b * block_size))
+    search_in_a_block(self, b, text, start + b * block_size, landmark, chosen[b])
+  }
+
   found
 }
 
 // Sets the masks of a stretch's marks, and returns its first flaw.
-inline fn Kinds.find_marks(self, edit carry: Carry, edit marks: Masks) -> (Int, Flaw)? {
+inline fn Kinds.find_marks(
+  self,
+  edit carry: Carry,
+  edit marks: Masks,
+  text: ProofOnly<List<u8>>,
+  start: ProofOnly<Int>,
+) -> (Int, Flaw)? {
+  proved require @describe(text, start), carry.is_at(text, start)
+  claim carry.is_at(text, start + stretch_size) and carry.follows_mark == old carry.follows_mark
+  claim all_mean(marks, :landmark(:mark), text, start)
+  claim every at in 0..(result?.0 else stretch_size) { not is_flaw(text, start + at) }
+  claim if result is some((at, _)) { 0 <= at < stretch_size and is_flaw(text, start + at) }
+
   escape_carries = ripple(
     blocks_where(b => escaped_bytes(@backslashes[b], 0).1 == 1),
     blocks_where(b => @backslashes[b] == u64.max_value()),
@@ -180,11 +311,38 @@ inline fn Kinds.find_marks(self, edit carry: Carry, edit marks: Masks) -> (Int, 
     escaped[b] = escaped_bytes(@backslashes[b], (escape_carries >> b) & 1).0
   }
 
-  for b in 0..blocks { quoted[b] = quoted_bytes(@quotes[b] & ~escaped[b], 0) }
+  prove every b in 0..=blocks {
+    bit(escape_carries, b) == is_escaped(text, start + b * block_size)
+  } by {
+    escapes_carry(self, text, start, escape_carries, b)
+  }
+
+  prove every b in 0..blocks {
+    escaped[b] == escaped_bytes(@backslashes[b], (escape_carries >> b) & 1).0
+  }
+
+  prove every b in 0..blocks { means(escaped[b], :escaped, text, start + b * block_size) } by {
+    prove (escape_carries >> b) & 1 == u64(is_escaped(text, start + b * block_size))
+    escapes_in_a_block(self, b, text, start + b * block_size)
+  }
+
+  for b in 0..blocks {
+    invariant every n in 0..b { has_parity(quoted[n], text, start + n * block_size) }
+
+    proof quotes_in_a_block(self, b, text, start + b * block_size, escaped[b])
+    quoted[b] = quoted_bytes(@quotes[b] & ~escaped[b], 0)
+  }
 
   // A block with an odd number of quotes does to later blocks what a quote does to later bytes.
   odd_blocks = u64(blocks_where(b => quoted[b] >> 63 == 1))
   quote_carries = quoted_bytes(odd_blocks << 1, carry.is_quoted)
+  spec parities = quoted
+  prove every b in 0..=blocks {
+    bit(quote_carries, b) == is_in_quotes(text, start + b * block_size)
+  } by {
+    quotes_carry(text, start, parities, odd_blocks, b)
+  }
+
   var closing: Masks = [0; blocks]
   for b in 0..blocks {
     quoted[b] = if (quote_carries >> b) & 1 == 1 { ~quoted[b] } else { quoted[b] }
@@ -192,9 +350,26 @@ inline fn Kinds.find_marks(self, edit carry: Carry, edit marks: Masks) -> (Int, 
     marks[b] = @punctuation[b] & ~quoted[b]
   }
 
+  prove every b in 0..blocks {
+    quoted[b] == if bit(quote_carries, b) { ~parities[b] } else { parities[b] }
+  }
+
+  prove every b in 0..blocks {
+    closing[b] == @quotes[b] & ~escaped[b] & ~quoted[b] and marks[b] == @punctuation[b] & ~quoted[b]
+  }
+
+  prove all_mean(quoted, :quoted, text, start)
+  prove every b in 0..blocks {
+    from = start + b * block_size
+    means(closing[b], :landmark(:closing_quote), text, from)
+      and means(marks[b], :landmark(:mark), text, from)
+  } by {
+    landmarks_in_a_block(self, b, text, start + b * block_size, escaped[b], quoted[b])
+  }
+
   carry.is_escaped = (escape_carries >> blocks) & 1
   carry.is_quoted = (quote_carries >> blocks) & 1
-  after_quotes = @after(closing, edit carry.follows_quote)
+  after_quotes = @after(closing, edit carry.follows_quote, text, start, proof_only(:closing_quote))
   var controls: Masks = [0; blocks]
   var unknown_escapes: Masks = [0; blocks]
   var flaws: Masks = [0; blocks]
@@ -202,6 +377,30 @@ inline fn Kinds.find_marks(self, edit carry: Carry, edit marks: Masks) -> (Int, 
     controls[b] = @controls[b] & (quoted[b] | ~@spaces[b])
     unknown_escapes[b] = escaped[b] & ~@escapable[b]
     flaws[b] = controls[b] | unknown_escapes[b] | (after_quotes[b] & ~@punctuation[b])
+  }
+
+  prove every b in 0..blocks {
+    flaws[b] == @flaws(b, escaped[b], quoted[b], after_quotes[b])
+  }
+
+  prove every b in 0..blocks { means(flaws[b], :flaw, text, start + b * block_size) } by {
+    flaws_in_a_block(self, b, text, start + b * block_size, escaped[b], quoted[b], after_quotes[b])
+  }
+
+  prove every at in 0..stretch_size {
+    is_flaw(text, start + at) == bit(flaws[at / block_size], at % block_size)
+  }
+
+  first_flaw(flaws, controls, unknown_escapes)
+}
+
+inline fn first_flaw(flaws: Masks, controls: Masks, unknown_escapes: Masks) -> (Int, Flaw)? {
+  claim if result is some((at, _)) {
+    0 <= at < stretch_size and bit(flaws[at / block_size], at % block_size)
+  }
+
+  claim every at in 0..(result?.0 else stretch_size) {
+    not bit(flaws[at / block_size], at % block_size)
   }
 
   flawed_blocks = blocks_where(b => flaws[b] != 0)
@@ -226,19 +425,38 @@ inline fn list_marks(
   edit outline: [u8],
 ) {
   require stretch.size == stretch_size, offsets.size == outline.size
+  claim every b in 0..blocks {
+    Listing { stretch, start, bits, after_marks }.has_block(b, block_size, offsets, outline)
+  }
 
+  spec listing = Listing { stretch, start, bits, after_marks }
   var rest = bits, first_eight = [u8(0); 8 * blocks + 8], counts = [0; blocks], count = 0
   for b in 0..blocks {
+    invariant every m in 0..blocks {
+      rest[m] == if m < b { without_first(bits[m], 8) } else { bits[m] }
+    }
+
+    invariant every at in 0..8 * b { first_eight[at] == nth_bit(bits[at / 8], at % 8) }
+
     var packed: u64 = 0
     for n in 0..8 {
+      invariant rest[b] == without_first(bits[b], n) and is_packed(packed, bits[b], n)
+
+      proof one_more_is_packed(packed, bits[b], n)
       packed |= u64(rest[b].trailing_zeros()) << (8 * n)
       rest[b] &= rest[b] -% 1
     }
 
     first_eight.store_le64(8 * b, packed)
+    proof cells.loaded_bytes(first_eight, 8 * b)
+    prove every n in 0..8 { first_eight[8 * b + n] == cells.byte_of(packed, n) }
   }
 
   for b in 0..blocks {
+    invariant count == bits_before(bits, b)
+      and every m in 0..b { counts[m] == bits_before(bits, m) }
+    invariant every m in 0..b { listing.has_block(m, 8, offsets, outline) }
+
     block_start = start + b * block_size
     var block = [u8(0); block_size]
     for k in 0..block_size {
@@ -246,26 +464,73 @@ inline fn list_marks(
       block[k] = if (after_marks[b] >> k) & 1 == 1 { byte } else { byte | after_text }
     }
 
+    proof blocks_follow_on(bits, b)
+    prove every n in 0..min(8, bits[b].count_ones()) {
+      listing.entry(b, n)
+        == (block_start + first_eight[8 * b + n], block[first_eight[8 * b + n] & 63])
+    } by {
+      bits_run_out(bits[b], n)
+      prove first_eight[8 * b + n] == nth_bit(bits[b], n) and nth_bit(bits[b], n) < 64
+      unfold listing.entry(b, n)
+    }
+
     edit block_outline = outline[count..count + spare_marks]
     edit block_offsets = offsets[count..count + spare_marks]
     for n in 0..spare_marks { block_outline[n] = block[first_eight[8 * b + n] & 63] }
     for n in 0..8 { block_offsets[n] = block_start + first_eight[8 * b + n] }
+    prove every n in 0..min(8, bits[b].count_ones()) {
+      (block_offsets[n], block_outline[n]) == listing.entry(b, n)
+    }
+
     counts[b] = count
     count += bits[b].count_ones()
   }
 
   var crowded = u64(blocks_where(b => rest[b] != 0))
+  prove every b in 0..blocks { bit(crowded, b) or bits[b].count_ones() <= 8 } by {
+    bits_run_out(bits[b], 8)
+  }
+
   while crowded != 0 {
+    invariant every m in 0..blocks {
+      listing.has_block(m, if bit(crowded, m) { 8 } else { block_size }, offsets, outline)
+    }
+
     b = masks.first_set_bit(crowded)
+    spec unfinished = crowded
     crowded = masks.clear_first_set_bit(crowded)
     var remaining = rest[b], next = counts[b] + 8
+    proof blocks_follow_on(bits, b)
+    prove every m in b + 1..blocks { counts[b] + bits[b].count_ones() <= bits_before(bits, m) } by {
+      blocks_follow_on(bits, m)
+    }
+
     while remaining != 0 {
+      invariant every m in 0..blocks {
+        m == b
+          or listing.has_block(m, if bit(unfinished, m) { 8 } else { block_size }, offsets, outline)
+      }
+
+      invariant next >= counts[b] and listing.has_block(b, next - counts[b], offsets, outline)
+      invariant remaining == without_first(bits[b], next - counts[b])
+
+      proof {
+        bits_run_out(bits[b], next - counts[b])
+        unfold listing.entry(b, next - counts[b])
+      }
+
       k = masks.first_set_bit(remaining)
       remaining = masks.clear_first_set_bit(remaining)
       offsets[next] = start + b * block_size + k
       outline[next] = stretch[b * block_size + k] | (after_text * u8((~after_marks[b] >> k) & 1))
+      prove (offsets[next], outline[next]) == listing.entry(b, next - counts[b]) by {
+        cases bit(after_marks[b], k)
+      }
+
       next += 1
     }
+
+    proof bits_run_out(bits[b], next - counts[b])
   }
 }
 
@@ -299,6 +564,8 @@ inline fn find_invalid_utf8(text: [u8], start: Size, bytes: Masks, edit checked:
 
 // The text has to begin outside quotes, and may end anywhere. It reuses the lists in `spare`.
 pub simd fn scan(text: [u8], take spare: Scan = Scan {}) -> Scan {
+  claim result.is_of(text)
+
   var found = Scan { marks: take spare.marks, outline: take spare.outline }
   var mark_count = 0
   var checked = 0
@@ -306,13 +573,30 @@ pub simd fn scan(text: [u8], take spare: Scan = Scan {}) -> Scan {
   var padded = [u8(' '); stretch_size]
   whole_size = text.size - text.size % stretch_size
   padded[..text.size - whole_size].copy_from(text[whole_size..])
+  prove every at in 0..stretch_size { padded[at] == byte_at(text, whole_size + at) }
 
   for start in 0..text.size by stretch_size {
+    invariant start % stretch_size == 0
+    invariant carry.is_at(text, start) and carry.follows_mark == Int(follows(text, :mark, start))
+    invariant found.flaw is none and every at in 0..min(start, text.size) { not is_flaw(text, at) }
+    invariant mark_count == marks_before(text, start).size
+      and are_listed(text, start, found.marks, found.outline)
+    invariant marks_before(text, start) == marks_before(text, min(start, text.size))
+
+    prove start < whole_size or start == whole_size
     stretch = if start < whole_size { text[start..start + stretch_size] } else { padded[..] }
     kinds.read(stretch)
+    prove every at in 0..stretch_size { byte_at(stretch, at) == byte_at(text, start + at) }
+    prove kinds.describe(text, start)
 
     // A backslash at the very end escapes the padding, which isn't a flaw in the text.
-    if kinds.find_marks(edit carry, edit marks) is some((at, flaw)) and start + at < text.size {
+    fault = kinds.find_marks(edit carry, edit marks, proof_only(text), proof_only(start))
+    prove every at in start..start + (fault?.0 else stretch_size) {
+      not is_flaw(text, start + (at - start))
+    }
+
+    if fault is some((at, flaw)) and start + at < text.size {
+      proof later_bytes_play_no_part(text, start + at, start + at)
       return Scan { ..scan(text[..start + at]), flaw: (start + at, flaw) }
     }
 
@@ -320,7 +604,13 @@ pub simd fn scan(text: [u8], take spare: Scan = Scan {}) -> Scan {
     end = mark_count + spare_marks
     found.marks.grow_to(end, 0)
     found.outline.grow_to(end, 0)
-    after_marks = kinds.after(marks, edit carry.follows_mark)
+    after_marks = kinds.after(
+      marks,
+      edit carry.follows_mark,
+      proof_only(text),
+      proof_only(start),
+      proof_only(:mark),
+    )
     list_marks(
       stretch,
       start,
@@ -330,6 +620,15 @@ pub simd fn scan(text: [u8], take spare: Scan = Scan {}) -> Scan {
       edit found.outline[first..end],
     )
 
+    prove are_listed(text, start, found.marks, found.outline)
+    proof stretch_is_listed(
+      text,
+      Listing { stretch, start, bits: marks, after_marks },
+      blocks,
+      found.marks,
+      found.outline,
+    )
+    proof padding_has_no_marks(text, start + stretch_size)
     found.line_breaks += bit_count(kinds.line_breaks)
     if found.invalid_utf8 is none {
       found.invalid_utf8 = find_invalid_utf8(text, start, kinds.beyond_ascii, edit checked)
@@ -342,6 +641,8 @@ pub simd fn scan(text: [u8], take spare: Scan = Scan {}) -> Scan {
 }
 
 inline fn bit_count(bits: Masks) -> Int {
+  claim result == bits_before(bits, blocks)
+
   var count = 0
   for b in 0..blocks { count += bits[b].count_ones() }
   count

@@ -16,7 +16,7 @@ pub proof fn bytes_of(word: u64) {
   }
 }
 
-proof fn loaded_bytes(bytes: [u8], at: Int) {
+pub proof fn loaded_bytes(bytes: [u8], at: Int) {
   require 0 <= at <= bytes.size - 8
   claim every n in 0..8 { byte_of(bytes.load_le64(at), n) == bytes[at + n] } by {
     unfold byte_of(bytes.load_le64(at), n)
