@@ -35,6 +35,8 @@ pub data Column {
 }
 
 pub fn is_name(word: Str) -> Bool {
+  claim if result { not word.bytes.has(';') }
+
   word.size > 0 and not word[0].is_digit() and word.bytes.skip(0, name_characters) == word.size
 }
 

@@ -472,3 +472,34 @@ proof fn padding_has_no_marks(text: [u8], end: Int) {
 
   if end > text.size { padding_has_no_marks(text, end - 1) }
 }
+
+proof fn only_space_since_the_last_mark(text: [u8], at: Int) {
+  require follows(text, :mark, at)
+  claim every between in (marks_before(text, at).last() else -1) + 1..at {
+    is_blank(byte_at(text, between))
+  }
+
+  if at > 0 and not is_mark(text, at - 1) { only_space_since_the_last_mark(text, at - 1) }
+}
+
+proof fn earlier_marks_come_first(text: [u8], end: Int, n: Int) {
+  require 0 <= n < marks_before(text, end).size
+  decreases end
+  claim marks_before(text, marks_before(text, end)[n]) == marks_before(text, end)[..n]
+
+  if n < marks_before(text, end - 1).size { earlier_marks_come_first(text, end - 1, n) }
+}
+
+pub proof fn outline_matches_text(found: Scan, text: [u8], n: Int) {
+  require found.is_of(text), 0 <= n < found.marks.size
+
+  spec at = found.marks[n]
+  claim n < found.outline.size and 0 <= at < text.size and text[at] == found.outline[n] & 0x7f
+  claim n == 0 or 0 <= found.marks[n - 1] < at
+  claim if n > 0 and found.outline[n] < after_text {
+    every between in found.marks[n - 1] + 1..at { is_blank(text[between]) }
+  }
+
+  earlier_marks_come_first(text, found.flaw?.0 else text.size, n)
+  if follows(text, :mark, at) { only_space_since_the_last_mark(text, at) }
+}
