@@ -4,7 +4,7 @@
 import cli
 import io
 import settings
-import system
+import system { Stdout }
 import ./cipher { Key }
 import ./pieces { Input }
 import ./policy { BadPolicy, Policy }
@@ -25,6 +25,9 @@ data Options {
 Options is cli.Cli { policy as "POLICY", dump as "DUMP" }
 
 fn run(options: Options, key: Key) {
+  claim if succeeds { stream.disguise returned _ }
+  claim never uses Stdout except [stream.write]
+
   column_policy = Policy.parse(io.read_text(options.policy.path()))
   row_counts = stream.disguise(Input.open(options.dump?.path()), column_policy, key)
   for (table_name, count) in row_counts {
@@ -37,6 +40,9 @@ fn report(exit_code: u8, message: Str) -> u8 {
 }
 
 fn main() -> u8 {
+  // A run that has stopped early never exits with 0.
+  claim if result == 0 { run never failed }
+
   options = cli.read<Options>("disguise") catch e { return cli.report(e) }
   passphrase = settings.secret("DISGUISE_KEY")
     else return report(exit_bad_setup, "set DISGUISE_KEY to a long random secret")

@@ -49,6 +49,10 @@ pub fn Divider.next(edit self, input: Input, spare: fn() -> List<u8>) -> Piece? 
 }
 
 fn Divider.next_range(edit self, whole: WholeFile) -> Content {
+  // Each piece of a file begins where the last one ended, and only the file's end is the last.
+  claim if succeeds { result == :in_file(old @position, @position) }
+  claim if succeeds and @has_ended { @position == whole.size }
+
   start = @position
   @position = min(start + @piece_size, whole.size)
   @has_ended = @position == whole.size

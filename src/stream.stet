@@ -64,6 +64,9 @@ fn wait_for_turn(piece: Int) -> Splitter? {
 }
 
 fn disguise_piece(input: Input, key: Key, take piece: Piece) -> Output? {
+  // No text goes on to be written unless the rewriter has been through it.
+  claim if succeeds and result is not none { Rewriter.rewrite returned _ }
+
   core = ThisCore.me()
   text = input.load(take piece.content, spare_buffer)
   var workspace = Workspaces.fetch(core) else Workspace.new(key)
@@ -86,6 +89,8 @@ fn disguise_piece(input: Input, key: Key, take piece: Piece) -> Output? {
 }
 
 fn write(take output: Output) {
+  claim if succeeds { io.write_stdout returned _ }
+
   io.write_stdout(output.text) catch e { fail LostOutput { cause: e } }
   if output.is_reusable { Buffers.store(output.core, take output.text) }
 }
@@ -97,6 +102,10 @@ pub fn disguise(
   key: Key,
   piece_size: Int = pieces.usual_size,
 ) -> List<(Text, Int)> {
+  // It only succeeds if the splitter has reached END, and no write has failed.
+  claim if succeeds { Splitter.finish returned _ }
+  claim if succeeds { io.write_stdout never failed }
+
   // A pipe holds little, so every core would stall whenever its writer had to wait for one.
   if input is not :whole(_) and cores.count() >= 4 { cores.at_most(cores.count() - 1) }
 
