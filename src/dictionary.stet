@@ -92,8 +92,12 @@ pub fn Dictionary.write(
   short
 }
 
+pub spec fn Dictionary.waiting_count(self) -> Int { @waiting.size }
+
 // Writes the aliases of the waiting words, as long as there are at least `min_count`.
 pub fn Dictionary.catch_up(edit self, edit text: [u8], edit scratch: Sheet, min_count: LaneCount) {
+  claim @waiting_count() < min_count
+
   while @waiting.size >= min_count {
     first = max(@waiting.size - lanes, 0)
     learn(@key, @waiting[first..], edit @entries, edit @credits, edit text, edit scratch)

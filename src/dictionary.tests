@@ -41,3 +41,12 @@ test "every lane can be full of words" { check(List.filled_by(lanes, _ => "a ".r
 test "spaces around a value don't count toward its size" {
   check(["x".repeat(63) + " ", " " + "x".repeat(63), " " + "x".repeat(64)])
 }
+
+fn slot_of(word: Str) -> Slot { Spelling.of(word.pad_end(max_spelling), word.size).slot() }
+
+test "a word isn't taken for one that shares its slot and half of its spelling" {
+  pattern = each("Hamilton#", "Ham#ilton")
+  words = List.filled_by(5000, n => pattern.replace("#", (n * 7919).to_radix(36, 5)))
+  shared_slots = words.group_by(word => slot_of(word)).values().filter(group => group.size > 1)
+  check(shared_slots[0])
+}

@@ -162,6 +162,10 @@ pub fn Rewriter.new(key: Key) -> Rewriter { Rewriter { key, pending: Pending { k
 
 // Leaves the output in the batch's text.
 pub fn Rewriter.rewrite(edit self, edit batch: Batch) {
+  // Nothing is left waiting for its substitute or its alias.
+  claim if succeeds { @pending.slots.is_empty() }
+  claim if succeeds and @dictionary is some(known) { known.waiting_count() == 0 }
+
   if batch.scan.invalid_utf8 is some(at) and at < batch.text.size { fail first_bad_value(batch) }
   size = batch.text.size
   batch.text.grow_to(max(size, window_size) + padding, ' ')

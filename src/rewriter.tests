@@ -357,3 +357,24 @@ test "blanks leave nothing behind, however much is kept between them" {
 
   expect sample.disguise(sample.dump.size + 1) == (sample.plain_disguise() else [])
 }
+
+test "every word gets its alias, however few are left waiting at the end of a batch" {
+  names = List.filled_by(each(lanes - 1, lanes, lanes + 1), n => "'Hamilton{n}'")
+  nulls: List<Text> = List.filled(min_lanes, "NULL")
+  sample = table_of("TEXT NULL", ["alias"], names + nulls)
+  expect sample.disguise(sample.dump.size + 1) == (sample.plain_disguise() else [])
+}
+
+test "blanks that grow don't overwrite what's next as they use up the room that others freed" {
+  definitions = List.filled_by(12, n => "c{n} INT NULL").join(",")
+  rest = ",7".repeat(11)
+  rows = "({"4".repeat(each(160..200))}{rest}){",(7{rest})".repeat(4)}"
+  sample = Sample {
+    dump: concat(["TABLE t ({definitions}); ROWS t {rows}; END;"]),
+    actions: Map.of_pairs(
+      List.filled_by(12, n => ("t.c{n}", if n == 11 { "keep" } else { "blank" }))
+    ),
+  }
+
+  expect sample.disguise(sample.dump.size + 1) == (sample.plain_disguise() else [])
+}
