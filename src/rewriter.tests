@@ -333,6 +333,7 @@ test "a bad value is refused whichever code meets it, and whatever its action" {
     ("DATE", "1984-02-29", "1985-02-29"),
     ("TEXT", "'Ann'", "NULL"),
     ("TEXT NULL", "NULL", "Nell"),
+    ("INT NULL", "NULL", "NULL4815"),
   )
 
   var values: List<Text> = List.filled(min_lanes + 1, usual)
