@@ -42,10 +42,6 @@ pub simd fn Days.read(window: [u8], spans: Spans) -> Days {
     century[k] == words[k] & 0xffff and year[k] == (words[k] >> 16) & 0xffff
   }
 
-  prove every k in 0..lanes {
-    dash_month[k] == (words[k] >> 32) & 0xffff and month_dash[k] == (words[k] >> 48) & 0xffff
-  }
-
   var valid = masks.bitmask_x64(
     k => (spans.sizes[k] == 10) & (dash_month[k] & 0xff == '-') & (month_dash[k] >> 8 == '-')
   )
@@ -71,24 +67,7 @@ pub simd fn Days.read(window: [u8], spans: Spans) -> Days {
   }
 
   prove every k in 0..lanes {
-    not cells.has(valid, k) or non_digits(century[k]) | non_digits(year[k]) == 0
-  }
-
-  prove every k in 0..lanes {
     not cells.has(valid, k) or non_digits(month[k]) | non_digits(day[k]) == 0
-  }
-
-  prove every k in 0..lanes {
-    not cells.has(valid, k) or two_digits(day[k]) -% 1 < month_sizes[min(two_digits(month[k]), 15)]
-  }
-
-  prove every k in 0..lanes { month[k] == (dash_month[k] >> 8) | (month_dash[k] <<% 8) }
-  prove every k in 0..lanes {
-    codes[k] == 32 *% (two_digits(month[k]) -% 1) +% two_digits(day[k])
-  }
-
-  prove every k in 0..lanes {
-    whole_years[k] == 100 * two_digits(century[k]) + two_digits(year[k])
   }
 
   prove every k in 0..lanes {
@@ -238,10 +217,7 @@ fn Calendar.learn_one(edit self, permuted: Pair, edit value: [u8]) {
 
   (year, code) = year_and_code(value)
   dates.write(permuted, edit value)
-  proof {
-    learning_is_right(@entries, @key, @salt, date)
-    unfold entry_for(@key, @salt, date)
-  }
+  proof { learning_is_right(@entries, @key, @salt, date) }
 
   @entries[index(year, code)] = (era(year) << day_bits) | year_and_code(value).1
 }
@@ -249,14 +225,6 @@ fn Calendar.learn_one(edit self, permuted: Pair, edit value: [u8]) {
 fn year_and_code(value: [u8]) -> (u16, u16) {
   claim if time.parsed_date(value) is some(date) {
     result.0 == date.year and result.1 == code_of(date)
-  }
-
-  proof if value.size == 10 {
-    dates.spelling(value)
-    pair_of_digits(value, 0, value.load_le16(0))
-    pair_of_digits(value, 2, value.load_le16(2))
-    pair_of_digits(value, 5, value.load_le16(5))
-    pair_of_digits(value, 8, value.load_le16(8))
   }
 
   year = 100 * two_digits(value.load_le16(0)) + two_digits(value.load_le16(2))

@@ -141,8 +141,6 @@ pub simd fn Spans.load(self, window: [u8], reach: Reach) -> Words {
   require is_window(window)
   claim every k in 0..lanes {
     every n in 0..8 { byte_of(result[k], n) == window[@starts[k] + reach + n] }
-  } by {
-    loaded_bytes(window[reach..][..window_size + 8], @starts[k])
   }
 
   shifted = window[reach..][..window_size + 8]
@@ -173,10 +171,6 @@ pub fn Spans.flip(self, edit window: [u8], reach: Reach, changes: Words) {
   for k in 0..@count {
     invariant every at in 0..shifted.size {
       shifted[at] == (old window)[reach + at] ^ @flips(reach, changes, k, reach + at)
-    }
-
-    invariant every at in 0..window_size + padding {
-      reach <= at < reach + shifted.size or @flips(reach, changes, k, at) == 0
     }
 
     flip_word(edit shifted, @starts[k], changes[k])
@@ -292,9 +286,6 @@ inline fn Spans.check_order(self) {
   for k in 0..lanes { limits[k + 1] = @starts[k] + @sizes[k] }
   if masks.bitmask_x64(k => @starts[k] < limits[k]) & @used() != 0 { panic("values are in order") }
   prove every k in 1..@count { @end(k - 1) <= @starts[k] }
-  prove every k in 0..@count {
-    every j in 0..k { @end(j) <= @starts[k] }
-  }
 }
 
 fn Spans.trim(

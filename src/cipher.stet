@@ -217,7 +217,7 @@ pub simd fn LaneDraws.below(edit self, radixes: [u8; lanes]) -> [u8; lanes] {
       }
 
       hash = keyed.absorb(@next[k]).absorb(u64(8) << 56).finish()
-      prove hash == seed_hash(@key, @next[k]) by { unfold seed_hash(@key, @next[k]) }
+      prove hash == seed_hash(@key, @next[k])
       @next[k] = if cells.has(@stale, k) { hash } else { @next[k] }
     }
 
@@ -225,7 +225,6 @@ pub simd fn LaneDraws.below(edit self, radixes: [u8; lanes]) -> [u8; lanes] {
   }
 
   @stale |= spent
-  prove every k in 0..lanes { has_next_hash(old self, k, @next[k], cells.has(@stale, k)) }
   var drawn: Words = [0; lanes], narrow = [u8(0); lanes]
   for k in 0..lanes {
     is_spent = @used[k] > u32.max_value()
@@ -245,12 +244,6 @@ pub simd fn LaneDraws.below(edit self, radixes: [u8; lanes]) -> [u8; lanes] {
       drawn[k],
       @fraction[k],
     )
-  }
-
-  prove every k in 0..lanes {
-    @used[k]
-      == (if (old @used)[k] > u32.max_value() { 1 } else { (old @used)[k] & 0xffff_ffff })
-        * radixes[k]
   }
 
   for k in 0..lanes { narrow[k] = u8(drawn[k]) }
@@ -299,6 +292,7 @@ pub simd fn Pairs.permute(edit self, key: Key, count: LaneCount) {
   states = SipStates.new(key, @tweak)
   used = (count + 7) / 8 * 8
   for round in 0..rounds {
+    // Each lane keeps up with the plain permutation, round by round.
     invariant every k in 0..count {
       if @lane(k) is some(pair) {
         halves_after(key, pair, round) == (Int(halves[0][k]), Int(halves[1][k]))
@@ -315,21 +309,11 @@ pub simd fn Pairs.permute(edit self, key: Key, count: LaneCount) {
       if @lane(k) is some(each) {
         lane_round_matches(key, each, u8(round), before[0][k], before[1][k])
       }
-
-      cases round % 2 == 0
     }
   }
 
-  spec original = self
   for k in 0..lanes {
     (@left[k], @right[k]) = (u32(halves[0][k]), u32(halves[1][k]))
-  }
-
-  prove every k in 0..lanes { @left[k] == halves[0][k] and @right[k] == halves[1][k] }
-  prove every k in 0..count {
-    if original.lane(k) is some(pair) { @lane(k) == permute(key, pair) }
-  } by {
-    if original.lane(k) is some(each) { unfold halves_after(key, each, rounds) }
   }
 }
 
@@ -347,12 +331,8 @@ inline fn SipStates.new(key: Key, tweaks: Words) -> SipStates {
   // A loop that filled a record's fields wouldn't be vectorized.
   var v0: Words = [0; lanes], v1: Words = [0; lanes], v2: Words = [0; lanes], v3: Words = [0; lanes]
   for k in 0..lanes {
-    invariant every j in 0..k {
-      SipStates { v0, v1, v2, v3 }.lane(j) == tweaked(key, tweaks[j])
-    }
-
     state = keyed.absorb(tweaks[k]).begin_mix()
-    prove state == tweaked(key, tweaks[k]) by { unfold tweaked(key, tweaks[k]) }
+    prove state == tweaked(key, tweaks[k])
     (v0[k], v1[k], v2[k], v3[k]) = (state.v0, state.v1, state.v2, state.v3)
   }
 
@@ -380,17 +360,7 @@ inline fn SipStates.run_round(
 
   side = round % 2
   for k in 0..used {
-    invariant halves[1 - side] == (old halves)[1 - side]
     invariant every j in k..lanes { halves[side][j] == (old halves)[side][j] }
-    invariant every j in 0..k {
-      halves[side][j] == lane_shift(
-        @lane(j),
-        round,
-        (old halves)[side][j],
-        (old halves)[1 - side][j],
-        radixes[side][j],
-      )
-    }
 
     halves[side][k] = @lane(k).shift(round, halves[side][k], halves[1 - side][k], radixes[side][k])
   }
@@ -431,20 +401,11 @@ inline fn Pairs.permute_group(edit self, key: Key, edit group: [Pair]) {
   claim every k, pair in group { pair == permute(key, (old group)[k]) }
 
   for k, pair in group {
-    invariant every j in 0..k { @lane(j) == group[j] }
-
     (@left[k], @left_radix[k]) = (pair.left, pair.left_radix)
     (@right[k], @right_radix[k]) = (pair.right, pair.right_radix)
     @tweak[k] = pair.tweak
   }
 
   @permute(key, group.size)
-  prove every k, pair in group { @lane(k) == permute(key, pair) }
-  for k, edit pair in group {
-    invariant every j in 0..group.size {
-      group[j] == if j < k { permute(key, (old group)[j]) } else { (old group)[j] }
-    }
-
-    pair = Pair { ..pair, left: @left[k], right: @right[k] }
-  }
+  for k, edit pair in group { pair = Pair { ..pair, left: @left[k], right: @right[k] } }
 }

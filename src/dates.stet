@@ -44,9 +44,7 @@ pub proof fn a_date_keeps_its_year(key: Key, salt: u64, date: Date) {
   claim substitute(key, salt, date).year == date.year
   claim pair_of(salt, substitute(key, salt, date)) == cipher.permute(key, pair_of(salt, date))
 
-  unfold pair_of(salt, date)
   days_stay_in_their_year(date, day_of(cipher.permute(key, pair_of(salt, date))))
-  unfold pair_of(salt, substitute(key, salt, date))
 }
 
 pub proof fn different_dates_never_collide(key: Key, salt: u64, a: Date, b: Date) {
@@ -55,8 +53,8 @@ pub proof fn different_dates_never_collide(key: Key, salt: u64, a: Date, b: Date
 
   a_date_keeps_its_year(key, salt, a)
   a_date_keeps_its_year(key, salt, b)
-  time.epoch_day_round_trip(a)
-  time.epoch_day_round_trip(b)
+
+  // Two days of one year have different pairs, which the cipher keeps apart.
   if a.year == b.year {
     cipher.different_pairs_never_collide(key, pair_of(salt, a), pair_of(salt, b), cipher.rounds)
   }
@@ -93,10 +91,6 @@ fn write_month_and_day(date: Date, edit value: [u8]) {
 
   write_two_digits(date.month, edit value[5..7])
   write_two_digits(date.day, edit value[8..10])
-  proof {
-    spelling(old value)
-    spelling(value)
-  }
 }
 
 fn parse(value: [u8]) -> Date {

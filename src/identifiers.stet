@@ -78,7 +78,6 @@ pub fn to_pair(key: Key, salt: u64, value: [u8]) -> Pair {
   var half = Half {}, other = Half {}, is_left = true
   var cursor = Cursor {}, tweak = salt
   spec whole = split(places_of(value), half, other, is_left)
-  proof unfold split(places_of(value), half, other, is_left)
   loop {
     invariant 0 <= cursor.at <= value.size and tweak == salt
     invariant not cursor.is_leading or half.radix == 1
@@ -94,7 +93,6 @@ pub fn to_pair(key: Key, salt: u64, value: [u8]) -> Pair {
     spec place = symbol.place() else places.kept_byte(0)
     proof split_skips(value[from..symbol.at], [place] + cursor.rest(value), half, other, is_left)
     if not half.has_room(symbol) {
-      proof unfold split([place] + cursor.rest(value), half, other, is_left)
       prove whole.tail == symbols.read(value[symbol.at..])
       tweak = digest(key, salt, value[symbol.at..])
       break
@@ -130,7 +128,6 @@ pub fn write(key: Key, salt: u64, permuted: Pair, edit value: [u8]) {
   var cursor = Cursor {}
   spec stream = substitution.tail_stream(key, salt, permuted)
   spec whole = unwritten(key, places_of(value), half, other, stream)
-  proof unfold unwritten(key, places_of(value), half, other, stream)
   loop {
     invariant 0 <= cursor.at <= value.size and (not cursor.is_leading or half.radix == 1)
     invariant value[..cursor.at] + unwritten(key, cursor.rest(value), half, other, stream) == whole
@@ -138,19 +135,15 @@ pub fn write(key: Key, salt: u64, permuted: Pair, edit value: [u8]) {
     spec from = cursor.at
     symbol = cursor.next(value) else {
       proof write_skips(key, value[from..], [], half, other, stream)
-      proof unfold unwritten(key, [], half, other, stream)
       return
     }
 
     spec place = symbol.place() else places.kept_byte(0)
-    spec before = value
     spec row = [place] + cursor.rest(value)
     proof write_skips(key, value[from..symbol.at], row, half, other, stream)
     prove value[..symbol.at] + unwritten(key, row, half, other, stream) == whole
     if not half.has_room(symbol) {
-      prove unwritten(key, row, half, other, stream) == spell(shift(key, row, stream)) by {
-        unfold unwritten(key, row, half, other, stream)
-      }
+      prove unwritten(key, row, half, other, stream) == spell(shift(key, row, stream))
 
       seed = salt ^ (u64(permuted.left) << 32) ^ u64(permuted.right)
       shift_tail(key, seed, edit value[symbol.at..])
@@ -159,9 +152,6 @@ pub fn write(key: Key, salt: u64, permuted: Pair, edit value: [u8]) {
 
     proof write_takes(key, place, cursor.rest(value), half, other, stream)
     symbol.write(half.number % symbol.radix, edit value)
-    prove value[cursor.at..] == before[cursor.at..]
-    prove value[..cursor.at]
-      == before[..symbol.at] + utf8_of(place.first + half.number % place.radix)
     half.number /= symbol.radix
     half.radix *= symbol.radix
     (half, other) = (other, half)
@@ -174,7 +164,6 @@ pub fn digest(key: Key, salt: u64, text: [u8]) -> u64 {
 
   var hash = salt, word: u64 = 0, word_radix: u64 = 1, at = 0
   loop {
-    invariant 0 <= at <= text.size
     invariant pack(key, symbols.read(text[at..]), Packed { hash, word, word_radix })
       == pack(key, symbols.read(text), Packed { hash: salt })
 

@@ -121,11 +121,6 @@ inline fn find_tails(edit values: Sheet) -> Row {
   width = u8(values.width)
   var tails = [width; lanes], room = [half_room; lanes], other_room = [half_room; lanes]
   spec read = values
-  prove every k in 0..lanes {
-    is_measured(read.column(k), 0, tails[k], room[k], other_room[k])
-  } by {
-    measuring_begins(read.column(k))
-  }
 
   for at in 0..width {
     invariant values.is_like(read) and every n in Int(at)..width { values.rows[n] == read.rows[n] }
@@ -143,7 +138,6 @@ inline fn find_tails(edit values: Sheet) -> Row {
     spec was = (tails, room, other_room)
     edit row = values.rows[at]
     for k in 0..lanes {
-      invariant row.bytes == read.rows[at].bytes
       invariant every j in k..lanes {
         (tails[j], room[j], other_room[j]) == (was.0[j], was.1[j], was.2[j])
           and row.first[j] == read.rows[at].first[j]
@@ -159,7 +153,6 @@ inline fn find_tails(edit values: Sheet) -> Row {
         row.is_sound(j) and row.place(j) == keep_leading_zeros(read.column(j))[at]
       }
 
-      prove row.is_sound(k) and row.place(k) == read.column(k)[at]
       proof measuring_goes_on(read.column(k), at, tails[k], room[k], other_room[k])
       is_leading = (other_room[k] == half_room) & (row.radix[k] == 10)
       skipped = if is_leading { min(row.digit[k], 1) } else { 0 }
@@ -180,7 +173,6 @@ inline fn find_tails(edit values: Sheet) -> Row {
   prove every k in 0..lanes {
     tails[k] == head_size(values.column(k), 1, 1) and values.is_sound(k, tails[k])
   } by {
-    prove is_ascii(read.column(k))
     measuring_ends(read.column(k), tails[k], room[k], other_room[k])
   }
 
@@ -204,15 +196,6 @@ inline fn to_pairs(values: Sheet, tails: Row) -> Pairs {
   var left = [u32(0); lanes], left_radix = [u32(1); lanes]
   var right = [u32(0); lanes], right_radix = [u32(1); lanes]
   for at in reverse 0..latest(tails) {
-    invariant every k in 0..lanes {
-      gather(between(values.column(k), at, tails[k])) == Gathered {
-        left: left[k],
-        left_radix: left_radix[k],
-        right: right[k],
-        right_radix: right_radix[k],
-      }
-    }
-
     row = values.rows[at]
     dealt = masks.bitmask_x64(k => (row.radix[k] > 1) & (u8(at) < tails[k]))
     prove every k in 0..lanes {
@@ -234,8 +217,6 @@ inline fn to_pairs(values: Sheet, tails: Row) -> Pairs {
         }
       }
 
-      prove row.is_sound(k) and row.place(k) == values.column(k)[at]
-      proof first_between(values.column(k), at, tails[k])
       number = right[k] * u32(row.radix[k]) + u32(row.digit[k])
       radix = right_radix[k] * u32(row.radix[k])
       is_dealt = cells.has(dealt, k)
@@ -260,11 +241,6 @@ inline fn deal_back(pairs: Pairs, tails: Row, edit values: Sheet) {
 
   var half = pairs.left, other = pairs.right
   spec found = values
-  prove every k in 0..lanes {
-    is_dealing(found.column(k), 0, tails[k], half[k], other[k], dealt_head(found, tails, pairs, k))
-  } by {
-    dealing_begins(found.column(k), tails[k], half[k], other[k])
-  }
 
   for at in 0..latest(tails) {
     invariant values.has_shape_of(found)
@@ -329,8 +305,6 @@ inline fn deal_back(pairs: Pairs, tails: Row, edit values: Sheet) {
 
     prove every k in 0..lanes {
       not cells.has(dealt, k) or digits[k] == was.0[k] % row.radix[k]
-    } by {
-      cases row.radix[k] == 9, row.radix[k] == 10
     }
 
     for k in 0..lanes {
@@ -390,7 +364,6 @@ pub simd fn digest(key: Key, salt: u64, values: Sheet, starts: Row) -> Words {
         }
 
         spec before = packing(hashes, full, full_radix, word, word_radix, k)
-        prove values.rows[at].is_sound(k) and radixes[k] is 1 | 10 | 26
         proof packing_goes_on(
           key,
           salt,
@@ -412,8 +385,6 @@ pub simd fn digest(key: Key, salt: u64, values: Sheet, starts: Row) -> Words {
         (sum, product) = (word[k] +% word_radix[k] *% u64(digits[k]), word_radix[k] *% radix)
         word[k] = if is_full { digits[k] } else { sum }
         word_radix[k] = if is_full { radix } else { product }
-        prove packing(hashes, full, full_radix, word, word_radix, k)
-          == before.add(radixes[k], digits[k])
       }
     }
 
@@ -431,15 +402,6 @@ simd fn chain(key: Key, word: Words, word_radix: Words, chosen: u64, edit hashes
 
   if chosen == 0 { return }
   for k in 0..lanes {
-    invariant every j in 0..lanes {
-      hashes[j]
-        == if j < k {
-          chained(key, word, word_radix, chosen, old hashes, j)
-        } else {
-          (old hashes)[j]
-        }
-    }
-
     hash = key.hash_word(hashes[k] ^ word_radix[k], word[k])
     hashes[k] = if cells.has(chosen, k) { hash } else { hashes[k] }
   }
@@ -479,29 +441,6 @@ simd fn shift_tails(key: Key, salt: u64, pairs: Pairs, tails: Row, edit values: 
   var draws = LaneDraws.new(key, seeds)
   spec dealt = values
   first = earliest(tails)
-  prove every k in 0..lanes {
-    seeds[k] == substitution.mixed(salt, pairs.left[k], pairs.right[k])
-  }
-
-  prove every k in 0..lanes {
-    is_shifting(
-      key,
-      dealt.column(k),
-      first,
-      tails[k],
-      draws.stream(k),
-      shifted_tail(key, salt, dealt, tails, pairs, k),
-    )
-  } by {
-    unfold is_shifting(
-      key,
-      dealt.column(k),
-      first,
-      tails[k],
-      draws.stream(k),
-      shifted_tail(key, salt, dealt, tails, pairs, k),
-    )
-  }
 
   for at in first..values.width {
     invariant draws.key == key

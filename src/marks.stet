@@ -148,7 +148,7 @@ fn ByteSet.of(members: [u8]) -> ByteSet {
 inline fn ByteSet.has(self, byte: u8) -> Bool { @by_low_bits[byte & 63] == byte }
 
 pub inline fn is_space(byte: u8) -> Bool {
-  claim result == is_blank(byte) by { sets_are_right(byte) }
+  claim result == is_blank(byte)
 
   space_set.has(byte)
 }
@@ -234,9 +234,7 @@ inline fn Kinds.read(edit self, stretch: [u8]) {
     @controls[b] = masks.bitmask_x64(k => block[k] < ' ')
     @line_breaks[b] = masks.bitmask_x64(k => block[k] == '\n')
     @beyond_ascii[b] = masks.bitmask_x64(k => block[k] >= 0x80)
-    prove every k in 0..block_size { @sorts(b, k, byte_at(stretch, b * block_size + k)) } by {
-      sets_are_right(block[k])
-    }
+    prove every k in 0..block_size { @sorts(b, k, byte_at(stretch, b * block_size + k)) }
   }
 }
 
@@ -273,13 +271,8 @@ inline fn Kinds.after(
   }
 
   prove every b in 0..blocks {
-    found[b] == bytes_after(chosen[b], @spaces[b], (carries >> b) & 1).0
-  }
-
-  prove every b in 0..blocks {
     means(found[b], :first_after(landmark), text, start + b * block_size)
   } by {
-    prove (carries >> b) & 1 == u64(follows(text, landmark, start + b * block_size))
     search_in_a_block(self, b, text, start + b * block_size, landmark, chosen[b])
   }
 
@@ -317,14 +310,7 @@ inline fn Kinds.find_marks(
     escapes_carry(self, text, start, escape_carries, b)
   }
 
-  prove every b in 0..blocks {
-    escaped[b] == escaped_bytes(@backslashes[b], (escape_carries >> b) & 1).0
-  }
-
-  prove every b in 0..blocks { means(escaped[b], :escaped, text, start + b * block_size) } by {
-    prove (escape_carries >> b) & 1 == u64(is_escaped(text, start + b * block_size))
-    escapes_in_a_block(self, b, text, start + b * block_size)
-  }
+  prove every b in 0..blocks { means(escaped[b], :escaped, text, start + b * block_size) }
 
   for b in 0..blocks {
     invariant every n in 0..b { has_parity(quoted[n], text, start + n * block_size) }
@@ -377,10 +363,6 @@ inline fn Kinds.find_marks(
     controls[b] = @controls[b] & (quoted[b] | ~@spaces[b])
     unknown_escapes[b] = escaped[b] & ~@escapable[b]
     flaws[b] = controls[b] | unknown_escapes[b] | (after_quotes[b] & ~@punctuation[b])
-  }
-
-  prove every b in 0..blocks {
-    flaws[b] == @flaws(b, escaped[b], quoted[b], after_quotes[b])
   }
 
   prove every b in 0..blocks { means(flaws[b], :flaw, text, start + b * block_size) } by {
@@ -573,21 +555,16 @@ pub simd fn scan(text: [u8], take spare: Scan = Scan {}) -> Scan {
   var padded = [u8(' '); stretch_size]
   whole_size = text.size - text.size % stretch_size
   padded[..text.size - whole_size].copy_from(text[whole_size..])
-  prove every at in 0..stretch_size { padded[at] == byte_at(text, whole_size + at) }
 
   for start in 0..text.size by stretch_size {
     invariant start % stretch_size == 0
-    invariant carry.is_at(text, start) and carry.follows_mark == Int(follows(text, :mark, start))
     invariant found.flaw is none and every at in 0..min(start, text.size) { not is_flaw(text, at) }
     invariant mark_count == marks_before(text, start).size
       and are_listed(text, start, found.marks, found.outline)
-    invariant marks_before(text, start) == marks_before(text, min(start, text.size))
 
-    prove start < whole_size or start == whole_size
     stretch = if start < whole_size { text[start..start + stretch_size] } else { padded[..] }
     kinds.read(stretch)
     prove every at in 0..stretch_size { byte_at(stretch, at) == byte_at(text, start + at) }
-    prove kinds.describe(text, start)
 
     // A backslash at the very end escapes the padding, which isn't a flaw in the text.
     fault = kinds.find_marks(edit carry, edit marks, proof_only(text), proof_only(start))
@@ -620,7 +597,6 @@ pub simd fn scan(text: [u8], take spare: Scan = Scan {}) -> Scan {
       edit found.outline[first..end],
     )
 
-    prove are_listed(text, start, found.marks, found.outline)
     proof stretch_is_listed(
       text,
       Listing { stretch, start, bits: marks, after_marks },

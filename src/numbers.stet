@@ -204,11 +204,6 @@ inline fn Numbers.new_digits(self, edit tables: RoundTables) -> Words {
     significant[k] = @digits[k] >> Int(zero_bits[k])
   }
 
-  prove every k in 0..lanes {
-    zero_bits[k] == 8 * zeros(@digits[k])
-      and significant[k] == @digits[k] >> (8 * zeros(@digits[k]))
-  }
-
   // A lane with no digits has a count of 0.
   pairs = cells.quarters(significant)
   for k in 0..lanes { counts[k] = u16(zero_bits[k]) }
@@ -236,11 +231,8 @@ inline fn Numbers.new_digits(self, edit tables: RoundTables) -> Words {
       are_new_digits(tables.key, tables.salt, @counts[k], @digits[k], made_up[k])
     }
   } by {
-    if @digits[k] == 0 {
-      unfold are_new_digits(tables.key, tables.salt, @counts[k], @digits[k], made_up[k])
-    } else {
+    if @digits[k] == 0 {} else {
       zeros_come_first(@digits[k])
-      prove counts[k] > 0
       lane_is_permuted(
         tables.key,
         tables.salt,
@@ -262,9 +254,7 @@ inline fn to_halves(pairs: [Shorts; 4], words: ProofOnly<Words>) -> (Shorts, Sho
     every k in 0..lanes { pairs[n][k] == (words[k] >> (16 * n)) & 0xffff }
   }
 
-  claim every k in 0..lanes { has_halves(words[k], result.0[k], result.1[k]) } by {
-    cells.quarters_are_pairs_of_bytes(words[k], pairs[0][k], pairs[1][k], pairs[2][k], pairs[3][k])
-  }
+  claim every k in 0..lanes { has_halves(words[k], result.0[k], result.1[k]) }
 
   var left: Shorts = [0; lanes], right: Shorts = [0; lanes]
   for k in 0..lanes {

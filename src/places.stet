@@ -33,10 +33,7 @@ pub spec fn same_shape(a: [Place], b: [Place]) -> Bool {
 pub proof fn kept_bytes_spell_themselves(bytes: [u8], rest: [Place]) {
   claim spell(kept(bytes) + rest) == bytes + spell(rest)
 
-  if bytes.size > 0 {
-    kept_bytes_spell_themselves(bytes[1..], rest)
-    prove (kept(bytes) + rest)[1..] == kept(bytes[1..]) + rest
-  }
+  if bytes.size > 0 { kept_bytes_spell_themselves(bytes[1..], rest) }
 }
 
 pub proof fn one_byte_each(row: [Place]) {
@@ -45,8 +42,5 @@ pub proof fn one_byte_each(row: [Place]) {
     every at, place in row { spell(row)[at] == place.first + place.digit }
   }
 
-  if row.size > 0 {
-    one_byte_each(row[1..])
-    prove every at in 1..row.size { row[at] == row[1..][at - 1] }
-  }
+  if row.size > 0 { one_byte_each(row[1..]) }
 }

@@ -51,14 +51,10 @@ fn Slot.write(self, key: Key, pair: ProofOnly<Pair>, permuted: Pair, edit value:
   }
 
   if @is_date {
-    proof if time.parsed_date(value) is some(date) {
-      dates.a_date_keeps_its_year(key, @salt, date)
-      unfold dates.substitute(key, @salt, date)
-    }
+    proof if time.parsed_date(value) is some(date) { dates.a_date_keeps_its_year(key, @salt, date) }
 
     dates.write(permuted, edit value)
   } else {
-    proof unfold substitution.substitute(key, @salt, value)
     proof unfold substitution.replaced(key, @salt, places_of(value))
     identifiers.write(key, @salt, permuted, edit value)
   }

@@ -52,7 +52,6 @@ fn RoundTables.fill_next(edit self) {
   require @filled <= max_digits
 
   for index, edit table in @tables {
-    invariant @tables.size == cipher.rounds / 2
     invariant every n in 0..cipher.rounds / 2 {
       is_filled(@tables[n], @key, @salt, u8(2 * n), if n < index { @filled + 1 } else { @filled })
     }
@@ -67,21 +66,13 @@ fn add_part(key: Key, salt: u64, round: u8, count: DigitCount, edit table: List<
   proved require is_filled(table, key, salt, round, count)
   claim is_filled(table, key, salt, round, count + 1)
 
-  proof parts_follow_on(count)
   (left_radix, right_radix) = (left_radixes[count], right_radixes[count])
   tweak = identifiers.tweak_for(salt, left_radix, right_radix)
   table.reserve_exact(starts[max_digits + 1] - table.size)
   append_offsets(key, tweak, round, left_radix, right_radix, edit table)
   append_offsets(key, tweak, round + 1, right_radix, left_radix, edit table)
 
-  prove has_part(table, key, salt, round, count) by {
-    unfold short_tweak(salt, count)
-    unfold has_part(table, key, salt, round, count)
-  }
-
-  prove every earlier in 0..count { has_part(table, key, salt, round, earlier) } by {
-    part_is_kept(old table, table, key, salt, round, earlier)
-  }
+  prove has_part(table, key, salt, round, count)
 }
 
 fn append_offsets(key: Key, tweak: u64, round: u8, radix: u16, size: u16, edit table: List<u16>) {
@@ -125,8 +116,6 @@ pub simd fn RoundTables.permute(edit self, digits: Shorts, edit left: Shorts, ed
 
   var indexes: Shorts = [0; lanes]
   for index, table in @tables {
-    invariant have_made(2 * index, @key, @salt, digits, (old left, old right), left, right)
-
     spec before = (left, right)
     for k in 0..lanes { indexes[k] = start[k] + right[k] }
     add_offsets(table, indexes, left_radix, edit left)

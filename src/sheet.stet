@@ -53,11 +53,6 @@ pub inline fn Sheet.read_spans(edit self, spans: Spans, wanted: u64, window: [u8
     turn(spans.load(window, start), edit @rows[start..start + 8])
   }
 
-  prove @width == 0 or cells.is_window(window)
-  prove every at in 0..@width {
-    every k in 0..lanes { @rows[at].bytes[k] == window[spans.starts[k] + at] }
-  }
-
   prove every k in 0..lanes {
     not cells.has(@held, k) or @text(k, short_sizes[k]) == spans.text(window, k)
   }
@@ -72,10 +67,6 @@ pub inline fn Sheet.write_spans(self, spans: Spans, values: ProofOnly<Spans>, ed
   }
 
   for start in 0..@width by 8 {
-    invariant if @stays_within(spans, values) and cells.is_window(window) {
-      @is_written(start, spans, values, old window, window)
-    }
-
     spec before = window
     changes = @changes(start)
     spans.flip(edit window, start, changes)
@@ -114,15 +105,6 @@ simd fn turn(words: Words, edit rows: [Symbols]) {
     every k in 0..lanes {
       u8.wrap(quarters[n / 2][k] >> (8 * (n % 2))) == byte_of(words[k], n)
     }
-  } by {
-    cells.quarters_are_pairs_of_bytes(
-      words[k],
-      quarters[0][k],
-      quarters[1][k],
-      quarters[2][k],
-      quarters[3][k],
-    )
-    cases n
   }
 
   for n in 0..8 {
@@ -164,7 +146,6 @@ simd fn Sheet.classify(edit self, sizes: Row) {
     escaped = masks.bitmask_x64(k => row.bytes[k] == '\\') & plain
     beyond_ascii |= masks.bitmask_x64(k => row.bytes[k] >= 0x80) & plain
     for k in 0..lanes {
-      invariant row.bytes == (old @rows)[at].bytes
       invariant every j in 0..k {
         row.is_sound(j)
           and row.radix[j] != 9
@@ -210,10 +191,6 @@ simd fn Sheet.changes(self, start: Int) -> Words {
       change = @rows[start + n].bytes[k] ^ (@rows[start + n].first[k] + @rows[start + n].digit[k])
       bytes[n][k] = if cells.has(changed, k) { change } else { 0 }
     }
-
-    prove every k in 0..lanes { bytes[n][k] == @change(start + n, k) } by {
-      unfold @change(start + n, k)
-    }
   }
 
   for n in 0..4 {
@@ -231,15 +208,6 @@ simd fn Sheet.changes(self, start: Int) -> Words {
 
   prove every k in 0..lanes {
     every n in 0..8 { byte_of(words[k], n) == bytes[n][k] }
-  } by {
-    cells.quarters_are_pairs_of_bytes(
-      words[k],
-      quarters[0][k],
-      quarters[1][k],
-      quarters[2][k],
-      quarters[3][k],
-    )
-    cases n
   }
 
   words

@@ -139,7 +139,6 @@ fn Splitter.cut_scanned(edit self, take text: List<u8>, take scan: Scan, is_last
   @retry_size = 0
   scanned = scan.flaw?.0 else text.size
   @line += scan.line_breaks - text[end..scanned].count(byte => byte == '\n')
-  proof cutting_keeps_tokens(text, end)
   @leftover = text.split_off(end)
   Batch { text, scan, runs, first_line }
 }
@@ -156,7 +155,6 @@ fn Splitter.accept_all(edit self, edit window: Window) {
   claim if old @place is not :after_end and (old window).is_short_of_end() { window.suits(@place) }
 
   loop {
-    invariant window.has_text_of(old window) and @leftover == old @leftover
     invariant if old @place is not :after_end and (old window).is_short_of_end() {
       window.suits(@place)
     }
@@ -197,7 +195,6 @@ fn Splitter.accept_statement(edit self, edit window: Window) -> Bool {
     (some(:definition(name)), '(') => @accept_table(name, edit window)
     (some(:rows(name)), '(') => {
       if not @tables.has(name) { fail window.refusal_here(:unknown_table(name)) }
-      proof heading_stops_short(window.text, window.at, end, heading)
       @place = :in_rows(name)
       window.at = end
       true
@@ -364,7 +361,6 @@ fn Window.add_rows(edit self, entry: Table, count: Size) {
     if is_same_table and run.opening_mark(run.row_count) == @next_mark {
       proof rows_join(run.table_number, run.first_mark, run.plan.rules.size, run.row_count, count)
       run.row_count += count
-      prove @runs[..@runs.size - 1] == (old @runs)[..@runs.size - 1]
       return
     }
   }
@@ -409,7 +405,6 @@ inline fn Window.accept_through(edit self, mark: Int) {
   proved require @is_scanned(), @ends_a_list(mark)
   claim stops_short(@text, @at)
 
-  proof spaces_are_passed_over(@text, @marks[mark - 1], @marks[mark])
   @at = @marks[mark] + 1
   @next_mark = mark + 1
 }

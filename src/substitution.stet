@@ -36,8 +36,13 @@ pub proof fn different_values_never_collide(key: Key, salt: u64, a: [u8], b: [u8
 
   a_value_keeps_its_shape(key, salt, a)
   a_value_keeps_its_shape(key, salt, b)
-  places_spell_their_value(a)
-  places_spell_their_value(b)
+
+  // Different values have different places, since each is spelled by its own.
+  prove spell(places_of(a)) == a and spell(places_of(b)) == b by {
+    places_spell_their_value(a)
+    places_spell_their_value(b)
+  }
+
   if substitute(key, salt, a) == substitute(key, salt, b) {
     replacing_loses_nothing(key, salt, places_of(a), places_of(b))
   }
@@ -49,7 +54,6 @@ pub proof fn a_value_keeps_its_shape(key: Key, salt: u64, value: [u8]) {
   claim made_up.size == value.size and same_shape(places_of(made_up), places_of(value))
   claim places_of(made_up) == replaced(key, salt, places_of(value))
 
-  unfold substitute(key, salt, value)
   changed = replaced(key, salt, places_of(value))
   leading_zeros_are_found_again(changed, symbols.read(value))
   symbols.new_digits_are_read_back(value, restored(changed, symbols.read(value)))

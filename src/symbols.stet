@@ -137,10 +137,7 @@ inline fn step(value: [u8], edit at: Int) -> Symbol? {
   byte = value[at]
   at += 1
   (first, radix) = ascii_alphabets[byte]
-  proof {
-    ascii_table_is_right(byte)
-    unfold place_of(byte)
-  }
+  proof { ascii_table_is_right(byte) }
 
   if radix > 0 {
     return Symbol { at: start, first, radix, digit: byte - first }
@@ -151,8 +148,6 @@ inline fn step(value: [u8], edit at: Int) -> Symbol? {
   } else if byte >= 0x80 {
     (character, size) = value.decode_char(start) else panic("a value is valid UTF-8")
     at = start + size
-    prove utf8_whole(rest, 0) and utf8_point(rest, 0) == Int(character)
-    proof character_is_written_back(rest)
     return beyond_ascii(start, u32(Int(character)))
   }
 
@@ -177,10 +172,7 @@ fn beyond_ascii(at: Int, code: u32) -> Symbol? {
   if is_punctuation(code) { return none }
   following = boundaries.partition_point(boundary => boundary <= code)
   first = boundaries[following - 1]
-  proof if code < 0x11_0000 {
-    alphabets_are_apart(following - 1, code)
-    alphabet_is_sound(following - 1)
-  }
+  proof if code < 0x11_0000 { alphabet_is_sound(following - 1) }
 
   Symbol { at, first, radix: boundaries[following] - first, digit: code - first }
 }

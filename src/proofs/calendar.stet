@@ -32,12 +32,6 @@ proof fn learning_is_right(entries: [u16], key: Key, salt: u64, learned: Date) {
     key,
     salt,
   )
-
-  prove every date: Date {
-    if index_of(date) == index_of(learned) and date.year / years == learned.year / years {
-      date == learned
-    }
-  }
 }
 
 spec fn two_bytes(text: [u8], at: Int) -> Int {
@@ -68,8 +62,6 @@ proof fn pair_of_digits(text: [u8], at: Int, bytes: u16) {
   require 0 <= at <= text.size - 2, bytes == two_bytes(text, at)
   claim (non_digits(bytes) == 0) == (dates.number_at(text, at) >= 0)
   claim non_digits(bytes) != 0 or two_digits(bytes) == dates.number_at(text, at)
-
-  prove bytes & 0xff == text[at] and bytes >> 8 == text[at + 1]
 }
 
 proof fn lane_is_read(
@@ -99,21 +91,14 @@ proof fn lane_is_read(
   claim days.describe(k, text)
 
   prove days.month[k] == (word >> 40) & 0xffff and (word >> 32) & 0xff == '-' and word >> 56 == '-'
-  cells.bytes_of(word)
-  prove century == byte_of(word, 0) + 256 * byte_of(word, 1)
-  prove year == byte_of(word, 2) + 256 * byte_of(word, 3)
-  prove days.month[k] == byte_of(word, 5) + 256 * byte_of(word, 6)
   prove byte_of(word, 4) == '-' and byte_of(word, 7) == '-'
   pair_of_digits(text, 0, century)
   pair_of_digits(text, 2, year)
   pair_of_digits(text, 5, days.month[k])
   pair_of_digits(text, 8, days.day[k])
-  prove 1 <= month <= 12 and 1 <= day <= time.days_in_month(days.years[k], month) by {
-    cases min(month, 15)
-  }
+  prove 1 <= month <= 12 and 1 <= day <= time.days_in_month(days.years[k], month)
 
   dates.spelling(text)
-  unfold days.describe(k, text)
 }
 
 // The bits to flip, from a date's third byte on, to give it another month and day.
@@ -131,7 +116,6 @@ proof fn lane_is_written(days: Days, k: Lane, date: Date, change: u64, before: [
   require after.size == 10, every at in 0..10 { after[at] == before[at] ^ byte_of(change, at - 2) }
   claim time.parsed_date(after) == date
 
-  unfold days.describe(k, before)
   (month, day) = (digit_bytes(u16(date.month)), digit_bytes(u16(date.day)))
   change_has_two_pairs(days.month[k], month, days.day[k], day, change)
   prove days.month[k] & 0xff == before[5] and days.month[k] >> 8 == before[6]
@@ -156,8 +140,6 @@ proof fn change_has_two_pairs(old_month: u16, month: u16, old_day: u16, day: u16
   claim u8(old_month >> 8) ^ byte_of(change, 4) == month >> 8
   claim u8(old_day & 0xff) ^ byte_of(change, 6) == day & 0xff
   claim u8(old_day >> 8) ^ byte_of(change, 7) == day >> 8
-
-  cells.bytes_of(change)
 }
 
 proof fn known_days_are_written(
@@ -189,12 +171,7 @@ proof fn known_days_are_written(
 
   claim are_substituted(key, salt, spans, known, before, after)
 
-  prove every k in 0..lanes { not cells.has(known, k) or spans.sizes[k] == 10 }
-
   cells.values_flip_alone(spans, spans, 2, changes, before, after)
-  prove every k in 0..spans.count {
-    cells.has(known, k) or spans.text(after, k) == spans.text(before, k)
-  }
 
   prove every k in 0..spans.count {
     if cells.has(known, k) {
@@ -204,7 +181,6 @@ proof fn known_days_are_written(
     if time.parsed_date(spans.text(before, k)) is some(date) {
       unfold entry_for(key, salt, date)
       made_up = dates.substitute(key, salt, date)
-      prove found[k] & day_mask == code_of(made_up)
       dates.a_date_keeps_its_year(key, salt, date)
       lane_is_written(days, k, made_up, changes[k], spans.text(before, k), spans.text(after, k))
     }

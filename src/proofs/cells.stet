@@ -11,27 +11,17 @@ pub spec fn byte_of(word: u64, n: Int) -> u8 {
 }
 
 pub proof fn bytes_of(word: u64) {
-  claim every n in 0..8 { byte_of(word, n) == (word >> (8 * n)) & 0xff } by {
-    unfold byte_of(word, n)
-  }
+  claim every n in 0..8 { byte_of(word, n) == (word >> (8 * n)) & 0xff }
 }
 
 pub proof fn loaded_bytes(bytes: [u8], at: Int) {
   require 0 <= at <= bytes.size - 8
-  claim every n in 0..8 { byte_of(bytes.load_le64(at), n) == bytes[at + n] } by {
-    unfold byte_of(bytes.load_le64(at), n)
-    cases n
-  }
+  claim every n in 0..8 { byte_of(bytes.load_le64(at), n) == bytes[at + n] }
 }
 
 pub proof fn flipped_bytes(word: u64, change: u64) {
   claim every n in 0..8 {
     byte_of(word ^ change, n) == byte_of(word, n) ^ byte_of(change, n)
-  } by {
-    unfold byte_of(word ^ change, n)
-    unfold byte_of(word, n)
-    unfold byte_of(change, n)
-    cases n
   }
 }
 
@@ -44,8 +34,6 @@ pub proof fn quarters_are_pairs_of_bytes(word: u64, a: u16, b: u16, c: u16, d: u
   claim b & 0xff == byte_of(word, 2) and b >> 8 == byte_of(word, 3)
   claim c & 0xff == byte_of(word, 4) and c >> 8 == byte_of(word, 5)
   claim d & 0xff == byte_of(word, 6) and d >> 8 == byte_of(word, 7)
-
-  bytes_of(word)
 }
 
 pub spec fn Cells.have_signs(self, window: [u8]) -> Bool {
@@ -158,7 +146,6 @@ pub proof fn values_flip_alone(
   require values.are_apart(), spans.stay_within(values, reach, changes), before.size >= window_size
   require spans.have_flipped(reach, changes, before, after)
   claim every at in 0..before.size { after[at] == before[at] or values.cover(at) } by {
-    unfold spans.have_flipped(reach, changes, before, after)
     only_one_lane_flips(spans, values, reach, changes, spans.count, at)
   }
 
@@ -167,7 +154,6 @@ pub proof fn values_flip_alone(
       after[at] == before[at] ^ byte_of(changes[k], at - spans.starts[k] - reach)
     }
   } by {
-    unfold spans.have_flipped(reach, changes, before, after)
     only_one_lane_flips(spans, values, reach, changes, spans.count, at)
   }
 }

@@ -78,10 +78,6 @@ proof fn shift_matches(key: Key, tweak: u64, round: u8, half: u32, other: u32, r
   require half < radix
   claim lane_shift(tweaked(key, tweak), round, half, other, radix)
     == shifted(key, tweak, round, half, other, radix)
-
-  unfold tweaked(key, tweak)
-  unfold lane_shift(tweaked(key, tweak), round, half, other, radix)
-  unfold offset_for(key, tweak, round, other, radix)
 }
 
 // These two keep the hash's arithmetic out of other proofs.
@@ -158,8 +154,4 @@ proof fn lane_draws(before: LaneDraws, after: LaneDraws, k: Lane, radix: u8, dra
   claim (u32(drawn), after.stream(k)) == before.stream(k).draw(before.key, radix)
 
   halves_multiply(fraction, radix, drawn, after.fraction[k])
-  unfold before.stream(k)
-  unfold after.stream(k)
-  unfold before.stream(k).draw(before.key, radix)
-  cases is_spent
 }

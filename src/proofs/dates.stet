@@ -17,14 +17,8 @@ proof fn days_stay_in_their_year(date: Date, day: Int) {
   spec found = time.date_of_epoch_day(time.epoch_day(first_of_year(date)) + day)
   claim found.year == date.year and day_in_year(found) == day
 
-  first = first_of_year(date)
   last = Date { year: date.year, month: 12, day: 31 }
   prove day_in_year(last) == year_size(date.year) - 1
-  time.epoch_day_round_trip(first)
-  time.epoch_day_round_trip(last)
-  time.date_round_trip_from_day(time.epoch_day(first) + day)
-  time.epoch_day_is_monotonic(found, first)
-  time.epoch_day_is_monotonic(last, found)
 }
 
 // The number that two bytes spell, or -1 if they aren't digits.

@@ -30,13 +30,9 @@ spec fn split(row: [Place], half: Half, other: Half, is_left: Bool) -> Split {
 proof fn split_skips(bytes: [u8], rest: [Place], half: Half, other: Half, is_left: Bool) {
   claim split(kept(bytes) + rest, half, other, is_left) == split(rest, half, other, is_left)
 
-  unfold split(kept(bytes) + rest, half, other, is_left)
-  unfold split(rest, half, other, is_left)
   size = head_size(rest, half.radix, other.radix)
   substitution.kept_bytes_are_skipped(bytes, rest, half.radix, other.radix)
   substitution.kept_bytes_are_skipped(bytes, rest[..size], 0, 0)
-  prove (kept(bytes) + rest)[..bytes.size + size] == kept(bytes) + rest[..size]
-  prove (kept(bytes) + rest)[bytes.size + size..] == rest[size..]
 }
 
 proof fn split_takes(
@@ -50,13 +46,6 @@ proof fn split_takes(
   require not place.is_kept, grown.radix == half.radix * place.radix
   require grown.number == half.number + place.digit * half.radix
   claim split([place] + rest, half, other, is_left) == split(rest, other, grown, not is_left)
-
-  row = [place] + rest
-  unfold split(row, half, other, is_left)
-  unfold split(rest, other, grown, not is_left)
-  size = head_size(rest, other.radix, grown.radix)
-  prove row[1..] == rest and head_size(row, half.radix, other.radix) == 1 + size
-  prove row[..1 + size][1..] == rest[..size] and row[1 + size..] == rest[size..]
 }
 
 // What `write` has yet to write, from these halves and with these places to go.
@@ -78,16 +67,10 @@ proof fn write_skips(
   claim unwritten(key, kept(bytes) + rest, half, other, stream)
     == bytes + unwritten(key, rest, half, other, stream)
 
-  row = kept(bytes) + rest
-  unfold unwritten(key, row, half, other, stream)
-  unfold unwritten(key, rest, half, other, stream)
   size = head_size(rest, half.radix, other.radix)
   substitution.kept_bytes_are_skipped(bytes, rest, half.radix, other.radix)
   substitution.kept_bytes_are_skipped(bytes, rest[..size], half.number, other.number)
-  prove row[..bytes.size + size] == kept(bytes) + rest[..size]
-  prove row[bytes.size + size..] == rest[size..]
   (head, tail) = (deal(rest[..size], half.number, other.number), shift(key, rest[size..], stream))
-  prove (kept(bytes) + head) + tail == kept(bytes) + (head + tail)
   places.kept_bytes_spell_themselves(bytes, head + tail)
 }
 
@@ -105,15 +88,4 @@ proof fn write_takes(
   claim unwritten(key, [place] + rest, half, other, stream)
     == utf8_of(place.first + half.number % place.radix)
       + unwritten(key, rest, other, left_over, stream)
-
-  row = [place] + rest
-  unfold unwritten(key, row, half, other, stream)
-  unfold unwritten(key, rest, other, left_over, stream)
-  size = head_size(rest, other.radix, left_over.radix)
-  prove row[1..] == rest and head_size(row, half.radix, other.radix) == 1 + size
-  prove row[..1 + size][1..] == rest[..size] and row[1 + size..] == rest[size..]
-  whole = deal(row[..1 + size], half.number, other.number) + shift(key, rest[size..], stream)
-  prove whole[0] == Place { ..place, digit: half.number % place.radix }
-  prove whole[1..]
-    == deal(rest[..size], other.number, left_over.number) + shift(key, rest[size..], stream)
 }

@@ -26,9 +26,7 @@ proof fn weights_match_products(nines: Int, tens: Int, letters: Int) {
   require 0 <= nines <= 1, 0 <= tens <= 10, 0 <= letters <= 7
 
   spec counts = Counts { nines, tens, letters }
-  claim (counts.room() >= 0) == (counts.radix() <= u32.max_value()) by {
-    cases nines, tens, letters
-  }
+  claim (counts.room() >= 0) == (counts.radix() <= u32.max_value())
 }
 
 spec fn is_ascii(row: [Place]) -> Bool {
@@ -49,7 +47,7 @@ proof fn weights_find_the_tail(row: [Place], half: Counts, other: Counts) {
       Counts { ..half, letters: half.letters + 1 }
     }
 
-    prove grown.radix() == half.radix() * row[0].radix by { cases row[0].radix == 10 }
+    prove grown.radix() == half.radix() * row[0].radix
     weights_match_products(grown.nines, grown.tens, grown.letters)
     if grown.fit() { weights_find_the_tail(row[1..], other, grown) }
   }
@@ -65,17 +63,12 @@ proof fn weights_find_the_tail_after_zeros(read: [Place]) {
   if read.size == 0 { return }
   if read[0].is_kept or substitution.is_zero(read[0]) {
     weights_find_the_tail_after_zeros(read[1..])
-    prove row[1..] == keep_leading_zeros(read[1..]) and row[0].is_kept
   } else {
     radix = row[0].radix
     first = Counts { nines: Int(radix == 9), tens: 0, letters: Int(radix == 26) }
     counts = Counts { ..first, tens: Int(radix == 10) }
-    prove counts.radix() == radix and Counts {}.radix() == 1 by { cases radix == 9, radix == 10 }
     weights_find_the_tail(read[1..], Counts {}, counts)
-    prove row[1..] == read[1..] and not row[0].is_kept
   }
-
-  prove every at in 1..row.size { row[at] == row[1..][at - 1] }
 }
 
 // What `find_tails` knows of a lane, when it has come to `at`.
@@ -90,13 +83,6 @@ spec fn is_measured(read: [Place], at: Int, tail: Int, room: Int, other_room: In
     and (tail < at or tail == row.size)
     and weighed_size(row, half_room, half_room)
       == if tail < at { tail } else { at + weighed_size(row[at..], room, other_room) }
-}
-
-proof fn measuring_begins(read: [Place]) {
-  claim is_measured(read, 0, read.size, half_room, half_room)
-
-  unfold is_measured(read, 0, read.size, half_room, half_room)
-  prove keep_leading_zeros(read)[0..] == keep_leading_zeros(read)
 }
 
 proof fn measuring_goes_on(read: [Place], at: Int, tail: Int, room: Int, other_room: Int) {
@@ -117,19 +103,7 @@ proof fn measuring_goes_on(read: [Place], at: Int, tail: Int, room: Int, other_r
     )
   }
 
-  unfold is_measured(read, at, tail, room, other_room)
-  unfold is_measured(read, at + 1, tail, room, other_room)
-  unfold is_measured(
-    read,
-    at + 1,
-    if room < needed { min(tail, at) } else { tail },
-    other_room,
-    max(room - needed, 0),
-  )
   substitution.leading_zeros_by_place(read, at)
-  prove keep_leading_zeros(read)[at..][1..] == keep_leading_zeros(read)[at + 1..]
-  prove substitution.is_leading(read, at + 1)
-    == (substitution.is_leading(read, at) and place.is_kept)
 }
 
 proof fn measuring_ends(read: [Place], tail: Int, room: Int, other_room: Int) {
@@ -138,7 +112,6 @@ proof fn measuring_ends(read: [Place], tail: Int, room: Int, other_room: Int) {
   spec row = keep_leading_zeros(read)
   claim tail == head_size(row, 1, 1) and every at in tail..row.size { row[at].radix != 9 }
 
-  unfold is_measured(read, read.size, tail, room, other_room)
   weights_find_the_tail_after_zeros(read)
 }
 
@@ -157,9 +130,6 @@ proof fn first_between(row: [Place], at: Int, end: Int) {
       and between(row, at, end)[0] == row[at]
       and between(row, at, end)[1..] == between(row, at + 1, end)
   }
-
-  unfold between(row, at, end)
-  unfold between(row, at + 1, end)
 }
 
 // The rest of `whole`, from `at` on, is what these halves deal out.
@@ -177,14 +147,6 @@ spec fn is_dealing(
     or (0 <= at and whole.size == tail and whole[at..] == deal(between(row, at, tail), half, other))
 }
 
-proof fn dealing_begins(row: [Place], tail: Int, left: Int, right: Int) {
-  require 0 <= tail <= row.size
-  claim is_dealing(row, 0, tail, left, right, deal(row[..tail], left, right))
-
-  unfold is_dealing(row, 0, tail, left, right, deal(row[..tail], left, right))
-  unfold between(row, 0, tail)
-}
-
 proof fn dealing_goes_on(row: [Place], at: Int, tail: Int, half: Int, other: Int, whole: [Place]) {
   require 0 <= at < row.size,
     tail <= row.size,
@@ -195,14 +157,6 @@ proof fn dealing_goes_on(row: [Place], at: Int, tail: Int, half: Int, other: Int
     is_dealing(row, at + 1, tail, half, other, whole)
   } else {
     is_dealing(row, at + 1, tail, other, half / row[at].radix, whole)
-  }
-
-  unfold is_dealing(row, at, tail, half, other, whole)
-  unfold is_dealing(row, at + 1, tail, half, other, whole)
-  unfold is_dealing(row, at + 1, tail, other, half / row[at].radix, whole)
-  first_between(row, at, tail)
-  if at < tail {
-    prove whole[at..][0] == whole[at] and whole[at..][1..] == whole[at + 1..]
   }
 }
 
@@ -256,15 +210,6 @@ proof fn shifting_goes_on(
     drawn.0 == 0
   } else {
     whole[at - tail].digit == if sum >= row[at].radix { sum - row[at].radix } else { sum }
-  }
-
-  unfold is_shifting(key, row, at, tail, stream, whole)
-  unfold is_shifting(key, row, at + 1, tail, drawn.1, whole)
-  prove stream.draw(key, 1).1 == stream by { unfold stream.draw(key, 1) }
-  if at >= tail {
-    prove row[at..][1..] == row[at + 1..]
-    prove whole[at - tail..][0] == whole[at - tail]
-      and whole[at - tail..][1..] == whole[at + 1 - tail..]
   }
 }
 
@@ -383,13 +328,11 @@ proof fn packing_goes_on(
   claim state.add(radix, digit).has_room(rows + 1)
   claim is_packing(key, salt, row, at + 1, start, state.add(radix, digit).packed(key))
 
-  prove 1 <= 26.power(rows) <= u64.max_value() / 26 by { cases rows }
+  prove 1 <= 26.power(rows) <= u64.max_value() / 26
 
   first_between(row, at, row.size)
   prove state.add(radix, digit).packed(key)
-      == if at < start { state.packed(key) } else { state.packed(key).add(key, row[at]) } by {
-    cases radix == 1, radix == 10
-  }
+    == if at < start { state.packed(key) } else { state.packed(key).add(key, row[at]) }
 }
 
 proof fn lane_is_replaced(key: Key, salt: u64, row: [Place], permuted: Pair, found: [Place]) {
@@ -407,9 +350,6 @@ proof fn lane_is_replaced(key: Key, salt: u64, row: [Place], permuted: Pair, fou
   }
 
   claim found == substitution.replaced(key, salt, row)
-
-  unfold substitution.replaced(key, salt, row)
-  prove every at in 0..row.size { found[at] == substitution.replaced(key, salt, row)[at] }
 }
 
 proof fn steps_replace_a_lane(
@@ -464,31 +404,23 @@ proof fn lane_changes_to_its_substitute(
     unfold done.change(at, k)
   }
 
-  claim every at in text.size..done.width { done.change(at, k) == 0 } by {
-    unfold done.change(at, k)
-  }
+  claim every at in text.size..done.width { done.change(at, k) == 0 }
 
   after = read.text(k, read.width)[text.size..]
   row = substitution.replaced(key, salt, substitution.places_of(text))
   symbols.ascii_is_read_by_bytes(text, 0)
-  prove text[0..] == text
   prove read.column(k) == symbols.read(text) + places.kept(after)
   substitution.kept_end_plays_no_part(key, salt, symbols.read(text), after)
   substitution.a_value_keeps_its_shape(key, salt, text)
-  unfold substitution.substitute(key, salt, text)
   places.one_byte_each(row)
   prove every at in 0..done.width {
     done.rows[at].first[k] + done.rows[at].digit[k]
       == if at < text.size { made_up[at] } else { read.rows[at].bytes[k] }
-  } by {
-    prove done.column(k)[at] == (row + places.kept(after))[at]
   }
 
   prove every at in text.size..done.width {
     done.rows[at].first[k] +% done.rows[at].digit[k] == done.rows[at].bytes[k]
   }
-
-  prove every byte: u8 { byte ^ byte == 0 }
 }
 
 // `inside` is what's left of the held values without their quotes, if they have any.

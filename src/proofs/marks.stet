@@ -21,12 +21,6 @@ spec fn Kinds.describe(self, text: [u8], start: Int) -> Bool {
   start >= 0 and every b in 0..blocks { @sort(b, text, start + b * block_size) }
 }
 
-proof fn sets_are_right(byte: u8) {
-  claim space_set.has(byte) == is_blank(byte) by { cases byte & 63 }
-  claim punctuation_set.has(byte) == is_punctuation(byte) by { cases byte & 63 }
-  claim escapable_set.has(byte) == is_escapable(byte) by { cases byte & 63 }
-}
-
 spec fn Carry.is_at(self, text: [u8], at: Int) -> Bool {
   @is_escaped == Int(is_escaped(text, at))
     and @is_quoted == Int(is_in_quotes(text, at))
@@ -68,7 +62,6 @@ proof fn escapes_in_a_block(kinds: Kinds, b: Int, text: [u8], from: Int) {
     bit(escaped_bytes(backslashes, carry).0, k) == is_escaped(text, from + k)
   }
 
-  prove is_escaped(text, from + block_size) == (escaped_bytes(backslashes, carry).1 == 1)
   only_a_full_block_passes_an_escape_on(backslashes)
 }
 
@@ -108,15 +101,6 @@ proof fn quotes_in_a_block(kinds: Kinds, b: Int, text: [u8], from: Int, escaped:
 
   spec quotes = kinds.quotes[b] & ~escaped
   claim has_parity(quoted_bytes(quotes, 0), text, from)
-
-  prove every k in 0..block_size {
-    bit(quotes, k) == (is_in_quotes(text, from + k + 1) != is_in_quotes(text, from + k))
-  }
-
-  prove every k in 0..block_size {
-    bit(quoted_bytes(quotes, 0), k)
-      == (is_in_quotes(text, from + k + 1) != is_in_quotes(text, from))
-  }
 }
 
 proof fn quotes_carry(text: [u8], start: Int, parities: Masks, odd_blocks: u64, count: Int) {
@@ -127,11 +111,7 @@ proof fn quotes_carry(text: [u8], start: Int, parities: Masks, odd_blocks: u64, 
   claim bit(quoted_bytes(odd_blocks <<% 1, u64(is_in_quotes(text, start))), count)
     == is_in_quotes(text, start + count * block_size)
 
-  if count > 0 {
-    quotes_carry(text, start, parities, odd_blocks, count - 1)
-    prove bit(odd_blocks <<% 1, count) == bit(odd_blocks, count - 1)
-    prove bit(odd_blocks, count - 1) == bit(parities[count - 1], 63)
-  }
+  if count > 0 { quotes_carry(text, start, parities, odd_blocks, count - 1) }
 }
 
 // The bytes that only have space between them and a chosen byte.
@@ -170,8 +150,6 @@ proof fn search_in_a_block(
     == (bytes_after(chosen, spaces, 0).1 == 1
       or (spaces == u64.max_value() and follows(text, landmark, from)))
 
-  prove every k in 0..block_size { not bit(chosen & spaces, k) }
-  prove masks.first_set_bit(chosen & spaces) == 64
   addition_passes_over_spaces(chosen, spaces, carry)
   prove every k in 0..block_size {
     bit(searching(chosen, spaces, carry), k) == follows(text, landmark, from + k)
@@ -281,10 +259,6 @@ proof fn byte_is_set(word: u64, byte: u8, at: Int) {
   claim every n in 0..8 {
     cells.byte_of(changed, n)
       == if n == at { cells.byte_of(word, n) | byte } else { cells.byte_of(word, n) }
-  } by {
-    unfold cells.byte_of(changed, n)
-    unfold cells.byte_of(word, n)
-    cases n, at
   }
 }
 
@@ -439,7 +413,6 @@ proof fn stretch_is_listed(
     stretch_is_listed(text, listing, count - 1, offsets, outline)
     block_is_listed(text, listing, count - 1, block_size, first, offsets, outline)
     done = marks_before(text, end).size - marks_before(text, end - block_size).size
-    prove masks.first_set_bit(without_first(listing.bits[count - 1], done)) == 64
     bits_run_out(listing.bits[count - 1], done)
   }
 }
@@ -461,10 +434,7 @@ proof fn later_bytes_play_no_part(text: [u8], size: Int, at: Int) {
     is_flaw(front, n) == is_flaw(text, n) and outline_at(front, n) == outline_at(text, n)
   }
 
-  if at > 0 {
-    later_bytes_play_no_part(text, size, at - 1)
-    prove byte_at(front, at - 1) == byte_at(text, at - 1)
-  }
+  if at > 0 { later_bytes_play_no_part(text, size, at - 1) }
 }
 
 proof fn padding_has_no_marks(text: [u8], end: Int) {

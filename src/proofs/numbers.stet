@@ -54,9 +54,8 @@ spec fn zeros(word: u64) -> Int {
 proof fn zeros_come_first(word: u64) {
   claim every n in 0..zeros(word) { byte_of(word, n) == 0 }
   claim word == 0 or byte_of(word, zeros(word)) != 0
-  claim ((word >> (8 * zeros(word))) & 0xffff == 0) == (word == 0) by { cases zeros(word) }
+  claim ((word >> (8 * zeros(word))) & 0xffff == 0) == (word == 0)
 
-  cells.bytes_of(word)
   prove every n in 0..8 {
     byte = (word >> (8 * n)) & 0xff
     bits = u64(word.trailing_zeros()) & 56
@@ -66,17 +65,9 @@ proof fn zeros_come_first(word: u64) {
 
 proof fn shifted_bytes(word: u64, count: Int) {
   require 0 <= count < 8
-  claim every n in 0..8 { byte_of(word >> (8 * count), n) == byte_of(word, n + count) } by {
-    unfold byte_of(word >> (8 * count), n)
-    unfold byte_of(word, n + count)
-    cases n, count
-  }
+  claim every n in 0..8 { byte_of(word >> (8 * count), n) == byte_of(word, n + count) }
 
-  claim every n in 0..8 { byte_of(word <<% (8 * count), n) == byte_of(word, n - count) } by {
-    unfold byte_of(word <<% (8 * count), n)
-    unfold byte_of(word, n - count)
-    cases n, count
-  }
+  claim every n in 0..8 { byte_of(word <<% (8 * count), n) == byte_of(word, n - count) }
 }
 
 // Every other digit from the nth on, with the first as the least significant.
@@ -151,24 +142,12 @@ proof fn places_of_a_number(form: Form, word: u64, first: Int, text: [u8], at: I
 
   symbols.ascii_is_read_by_bytes(text, 0)
   row = symbols.read(text)
-  prove text[0..] == text and row.size == text.size
   prove every n in 0..text.size { row[n] == symbols.ascii_place(text[n]) }
   substitution.leading_zeros_by_place(row, at)
   start = form.sign + first + Int(first >= form.whole)
-  if at <= start {
-    prove every n in 0..at { text[n] <= '0' }
-    prove substitution.is_leading(row, at)
-  } else {
+  if at <= start {} else {
     prove text[start] > '0' and not row[start].is_kept and not substitution.is_zero(row[start])
   }
-}
-
-proof fn gathering_a_digit(word: u64, first: Int, count: Int, n: Int, row: [Place]) {
-  require holds_digits(word, count), begins_at(word, first, count), 0 <= n < count <= max_digits
-  require row.size > 0,
-    row[0] == digit_place(word, first, n),
-    gather(row[1..]) == gathered(word, first, count, n + 1)
-  claim gather(row) == gathered(word, first, count, n) by { cases n < first, n == first }
 }
 
 proof fn gathering_a_number(form: Form, word: u64, first: Int, row: [Place], at: Int) {
@@ -179,15 +158,7 @@ proof fn gathering_a_number(form: Form, word: u64, first: Int, row: [Place], at:
   decreases row.size - at
   claim gather(row[at..]) == gathered(word, first, form.count, form.digits_before(at))
 
-  if at < row.size {
-    gathering_a_number(form, word, first, row, at + 1)
-    prove row[at..][1..] == row[at + 1..]
-    if form.has_digit(at) {
-      gathering_a_digit(word, first, form.count, form.digits_before(at), row[at..])
-    }
-  } else {
-    prove alternate(word, form.count) == 0 and alternate(word, form.count + 1) == 0
-  }
+  if at < row.size { gathering_a_number(form, word, first, row, at + 1) }
 }
 
 // `made_up` has the digits of the substitute for a number of `count` digits.
@@ -216,12 +187,8 @@ proof fn number_is_gathered(form: Form, word: u64, first: Int, text: [u8]) {
   claim gather(places_of(text)) == gathered(word, first, form.count, 0)
 
   places_of_a_number(form, word, first, text, 0)
-  prove every at in 0..text.size { places_of(text)[at] == form.place(word, first, at) } by {
-    places_of_a_number(form, word, first, text, at)
-  }
 
   gathering_a_number(form, word, first, places_of(text), 0)
-  prove places_of(text)[0..] == places_of(text)
 }
 
 proof fn new_digits_spell_the_substitute(
@@ -238,15 +205,10 @@ proof fn new_digits_spell_the_substitute(
     are_new_digits(key, salt, form.count, word, made_up)
   claim after == substitution.substitute(key, salt, before)
 
-  unfold are_new_digits(key, salt, form.count, word, made_up)
   first = if word == 0 { form.count } else { zeros(word) }
   number_is_gathered(form, word, first, before)
   number_is_gathered(form, made_up, first, after)
-  prove every at in 0..before.size {
-    form.place(made_up, first, at).is_like(form.place(word, first, at))
-  }
 
-  prove same_shape(places_of(after), places_of(before))
   if word == 0 {
     empty = Pair {
       left: 0,
@@ -289,7 +251,7 @@ spec fn is_dealt(word: u64, left: Int, right: Int) -> Bool {
 proof fn dealt_digits_gather(word: u64, count: Int, left: Int, right: Int) {
   require 1 <= count <= max_digits, is_dealt(word, left, right)
   require 0 <= left < 9 * span_of(count - 2), 0 <= right < span_of(count - 1)
-  claim holds_digits(word, count) and has_halves(word, left, right) by { cases count }
+  claim holds_digits(word, count) and has_halves(word, left, right)
 }
 
 proof fn short_pair_has_these_ranges(salt: u64, count: u16, left: u16, right: u16) {
@@ -302,8 +264,6 @@ proof fn short_pair_has_these_ranges(salt: u64, count: u16, left: u16, right: u1
       and pair.tweak == substitution.mixed(salt, left_radix, right_radix)
   } else {
     left >= left_radix or right >= right_radix
-  } by {
-    cases count
   }
 }
 
@@ -330,11 +290,7 @@ proof fn lane_is_permuted(
   zeros_come_first(word)
   shifted_bytes(word, first)
   shifted_bytes(dealt, first)
-  prove count >= 1
   short_pair_has_these_ranges(salt, count, halves.0, halves.1)
-  short_pair_has_these_ranges(salt, count, permuted.0, permuted.1)
-  prove holds_digits(word >> (8 * first), count)
-  prove halves.0 < 9 * span_of(count - 2) and halves.1 < span_of(count - 1) by { cases count }
   dealt_digits_gather(dealt, count, permuted.0, permuted.1)
   made_up = dealt <<% (8 * first)
   prove every n in 0..9 { byte_of(made_up, first + n) == byte_of(dealt, n) }
@@ -343,7 +299,6 @@ proof fn lane_is_permuted(
   if round_tables.short_pair(salt, count, halves.0, halves.1) is some(pair) {
     prove gathered(word, first, first + count, 0) == Gathered.of(pair)
     prove gathered(made_up, first, first + count, 0) == Gathered.of(cipher.permute(key, pair))
-    unfold are_new_digits(key, salt, first + count, word, made_up)
   }
 }
 
@@ -362,19 +317,10 @@ proof fn point_is_passed_over(change: u64, whole: u16) {
       } else {
         byte_of(change, n - 1)
       }
-  } by {
-    unfold byte_of(first_eight, n)
-    unfold byte_of(change, n)
-    unfold byte_of(change, n - 1)
-    cases n, whole
   }
 
   claim every n in 0..8 {
     byte_of(fraction >> 56, n) == if n == 0 and whole < 8 { byte_of(change, 7) } else { 0 }
-  } by {
-    unfold byte_of(fraction >> 56, n)
-    unfold byte_of(change, 7)
-    cases n, whole
   }
 }
 
@@ -395,32 +341,17 @@ proof fn point_is_left_out(first: u64, later: u64, whole: u16, count: u16) {
         byte_of(if n < whole { first } else { later }, n) ^ '0'
       }
   }
-
-  cells.bytes_of(word)
-  cells.bytes_of(first)
-  cells.bytes_of(later)
-  prove every n in 0..8 {
-    (word >> (8 * n)) & 0xff
-      == if n >= count {
-        0
-      } else {
-        (((if n < whole { first } else { later }) >> (8 * n)) & 0xff) ^ 0x30
-      }
-  } by bits
 }
 
 proof fn fewer_low_bytes(count: u16, places: u16) {
   require places < count <= max_digits
-  claim low_bytes(count) >> (8 * places) == low_bytes(count -% places) by { cases count, places }
+  claim low_bytes(count) >> (8 * places) == low_bytes(count -% places)
 }
 
 proof fn point_is_found(first: u64, whole: u16) {
   require 1 <= whole < max_digits,
     (first ^ each_byte('.')) & ~low_bytes(whole) & (low_bytes(whole) <<% 8) == 0
-  claim byte_of(first, whole) == '.' by {
-    unfold byte_of(first, whole)
-    cases whole
-  }
+  claim byte_of(first, whole) == '.'
 }
 
 proof fn lane_is_read(form: Form, first: u64, later: u64, text: [u8]) {
@@ -439,10 +370,7 @@ proof fn lane_is_read(form: Form, first: u64, later: u64, text: [u8]) {
 
   point_is_left_out(first, later, whole, u16(form.count))
   if whole < form.count { point_is_found(first, whole) }
-  prove holds_digits(word, form.count) by { cells.bytes_of(word) }
-  prove every byte: u8 {
-    if byte ^ '0' < 10 { byte == 0x30 + (byte ^ '0') }
-  }
+  prove holds_digits(word, form.count)
 
   prove every at in 0..text.size {
     if form.has_digit(at) { byte_of(word, form.digits_before(at)) == text[at] ^ '0' }
@@ -484,7 +412,6 @@ proof fn only_digits_flip(
     == if at - form.sign < 8 { 0 } else { form.flips(change, at) }
 
   point_is_passed_over(change, u16(form.whole))
-  cells.flipped_bytes(numbers.digits[k], made_up)
   prove every n in form.count..8 { byte_of(change, n) == 0 }
 }
 
@@ -561,9 +488,6 @@ proof fn lanes_are_written(
 
   cells.values_flip_alone(numbers.spans, values, 0, first_eight, before, middle)
   cells.values_flip_alone(numbers.spans, values, 8, ninth, middle, after)
-  prove every k in 0..values.count {
-    cells.has(numbers.valid, k) or values.text(after, k) == values.text(before, k)
-  }
 
   prove every k in 0..values.count {
     if cells.has(numbers.valid, k) {

@@ -38,45 +38,6 @@ spec fn is_filled(table: [u16], key: Key, salt: u64, round: u8, filled: Int) -> 
     and every count in 0..filled { has_part(table, key, salt, round, count) }
 }
 
-proof fn parts_follow_on(count: DigitCount) {
-  claim starts[count + 1] == starts[count] + left_radixes[count] + right_radixes[count] by {
-    cases count
-  }
-}
-
-proof fn part_is_kept(
-  table: [u16],
-  longer: [u16],
-  key: Key,
-  salt: u64,
-  round: u8,
-  count: DigitCount,
-) {
-  require has_part(table, key, salt, round, count)
-  require table.size <= longer.size, every at in 0..table.size { longer[at] == table[at] }
-  claim has_part(longer, key, salt, round, count)
-
-  unfold has_part(table, key, salt, round, count)
-  unfold has_part(longer, key, salt, round, count)
-}
-
-// Each lane that began with a pair has made this many rounds.
-spec fn have_made(
-  round_count: Int,
-  key: Key,
-  salt: u64,
-  digits: Shorts,
-  first: (Shorts, Shorts),
-  left: Shorts,
-  right: Shorts,
-) -> Bool {
-  0 <= round_count <= cipher.rounds and every k in 0..lanes {
-    if short_pair(salt, digits[k], first.0[k], first.1[k]) is some(pair) {
-      cipher.halves_after(key, pair, round_count) == (Int(left[k]), Int(right[k]))
-    }
-  }
-}
-
 spec fn add_offset(table: [u16], at: Int, radix: u16, half: u16) -> Int {
   opaque
 
@@ -113,15 +74,6 @@ proof fn two_rounds(
   if short_pair(salt, count, first.0, first.1) is some(pair)
       and cipher.halves_after(key, pair, round) == (Int(before.0), Int(before.1)) {
     unfold has_part(table, key, salt, round, count)
-    unfold add_offset(table, starts[count] + before.1, left_radixes[count], before.0)
-    unfold add_offset(
-      table,
-      starts[count] + right_radixes[count] + after.0,
-      right_radixes[count],
-      before.1,
-    )
-    cipher.rounds_take_turns(key, pair, round)
-    prove cipher.halves_after(key, pair, round + 1) == (Int(after.0), Int(before.1))
     cipher.rounds_take_turns(key, pair, round + 1)
   }
 }

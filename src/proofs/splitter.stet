@@ -9,36 +9,6 @@ spec fn last_token(text: [u8], end: Int) -> Int {
   if marks.is_blank(text[end - 1]) { last_token(text, end - 1) } else { end - 1 }
 }
 
-proof fn spaces_are_passed_over(text: [u8], token: Int, end: Int) {
-  require 0 <= token < end <= text.size, not marks.is_blank(text[token])
-  require every at in token + 1..end { marks.is_blank(text[at]) }
-  claim last_token(text, end) == token
-
-  if end > token + 1 { spaces_are_passed_over(text, token, end - 1) }
-}
-
-proof fn cutting_keeps_tokens(text: [u8], size: Int) {
-  require 0 <= size <= text.size
-  claim every end in 0..=size { last_token(text[..size], end) == last_token(text, end) }
-}
-
-proof fn last_token_is_the_last(text: [u8], end: Int) {
-  require 0 <= end <= text.size
-  claim every at in last_token(text, end) + 1..end { marks.is_blank(text[at]) }
-
-  if end > 0 { last_token_is_the_last(text, end - 1) }
-}
-
-proof fn heading_stops_short(text: [u8], start: Int, end: Int, heading: Str) {
-  require 0 <= start <= end <= text.size, heading.bytes == text[start..end]
-  require heading.bytes.has('R'), not heading.bytes.has(';')
-  claim stops_short(text, end)
-
-  last_token_is_the_last(text, end)
-  prove last_token(text, end) >= start
-  prove text[last_token(text, end)] == heading.bytes[last_token(text, end) - start]
-}
-
 spec fn Window.is_scanned(self) -> Bool {
   @outline.size == @marks.size and every n in 0..@marks.size { @is_scanned_at(n) }
 }

@@ -27,10 +27,7 @@ pub proof fn packing_skips(key: Key, bytes: [u8], rest: [Place], packed: Packed)
 pub proof fn shifting_skips(key: Key, bytes: [u8], rest: [Place], stream: Stream) {
   claim shift(key, kept(bytes) + rest, stream) == kept(bytes) + shift(key, rest, stream)
 
-  if bytes.size > 0 {
-    prove (kept(bytes) + rest)[1..] == kept(bytes[1..]) + rest
-    shifting_skips(key, bytes[1..], rest, stream)
-  }
+  if bytes.size > 0 { shifting_skips(key, bytes[1..], rest, stream) }
 }
 
 pub proof fn head_fits(row: [Place], radix: Int, other_radix: Int) {
@@ -42,7 +39,6 @@ pub proof fn head_fits(row: [Place], radix: Int, other_radix: Int) {
 
   size = head_size(row, radix, other_radix)
   if size > 0 {
-    prove row[..size][1..] == row[1..][..size - 1]
     if row[0].is_kept {
       head_fits(row[1..], radix, other_radix)
     } else {
@@ -65,12 +61,7 @@ proof fn gathering_loses_nothing(a: [Place], b: [Place]) {
   require same_shape(a, b), gather(a).left == gather(b).left, gather(a).right == gather(b).right
   claim a == b
 
-  if a.size > 0 {
-    index_splits(gather(a[1..]).right, a[0].digit, a[0].radix)
-    index_splits(gather(b[1..]).right, b[0].digit, a[0].radix)
-    prove a[0] == b[0]
-    gathering_loses_nothing(a[1..], b[1..])
-  }
+  if a.size > 0 { gathering_loses_nothing(a[1..], b[1..]) }
 }
 
 proof fn shifting_loses_nothing(key: Key, a: [Place], b: [Place], stream: Stream) {
@@ -79,9 +70,6 @@ proof fn shifting_loses_nothing(key: Key, a: [Place], b: [Place], stream: Stream
 
   if a.size > 0 {
     later = if a[0].is_kept { stream } else { stream.draw(key, a[0].radix).1 }
-    prove shift(key, a, stream)[0] == shift(key, b, stream)[0] and a[0] == b[0]
-    prove shift(key, a, stream)[1..] == shift(key, a[1..], later)
-    prove shift(key, b, stream)[1..] == shift(key, b[1..], later)
     shifting_loses_nothing(key, a[1..], b[1..], later)
   }
 }
@@ -90,14 +78,11 @@ proof fn replacing_loses_nothing(key: Key, salt: u64, a: [Place], b: [Place]) {
   require replaced(key, salt, a) == replaced(key, salt, b)
   claim a == b
 
-  prove same_shape(a, b)
-
   shape_decides_head(a, b, 1, 1)
   size = head_size(a, 1, 1)
   (pair, other_pair) = (pair_of(key, salt, a), pair_of(key, salt, b))
   (permuted, other) = (cipher.permute(key, pair), cipher.permute(key, other_pair))
   unfold replaced(key, salt, a)
-  unfold replaced(key, salt, b)
 
   // The heads give the permuted pairs, and so the original ones.
   prove replaced(key, salt, a)[..size] == deal(a[..size], permuted.left, permuted.right)
@@ -107,16 +92,13 @@ proof fn replacing_loses_nothing(key: Key, salt: u64, a: [Place], b: [Place]) {
 
   // So the tails had the same offsets, and the same digests.
   stream = tail_stream(key, salt, permuted)
-  prove replaced(key, salt, a)[size..] == shift(key, a[size..], stream)
   prove replaced(key, salt, b)[size..] == shift(key, b[size..], stream)
   shifting_loses_nothing(key, a[size..], b[size..], stream)
-  prove permuted == other
   if pair != other_pair {
     cipher.different_pairs_never_collide(key, pair, other_pair, cipher.rounds)
   }
 
   gathering_loses_nothing(a[..size], b[..size])
-  prove a == a[..size] + a[size..] and b == b[..size] + b[size..]
 }
 
 proof fn dealing_loses_nothing(row: [Place], left: Int, right: Int) {
@@ -128,9 +110,7 @@ proof fn dealing_loses_nothing(row: [Place], left: Int, right: Int) {
     dealing_loses_nothing(row[1..], left, right)
     prove deal(row, left, right)[1..] == deal(row[1..], left, right)
   } else {
-    quotient_bound(left, row[0].radix, gather(row[1..]).right_radix)
     dealing_loses_nothing(row[1..], right, left / row[0].radix)
-    prove deal(row, left, right)[1..] == deal(row[1..], right, left / row[0].radix)
   }
 }
 
@@ -151,14 +131,7 @@ proof fn leading_zeros_are_found_again(changed: [Place], row: [Place]) {
     and spell(found) == spell(changed)
 
   if row.size == 0 { return }
-  prove changed == [changed[0]] + changed[1..] and changed[0].is_like(keep_leading_zeros(row)[0])
-  if row[0].is_kept or is_zero(row[0]) {
-    prove keep_leading_zeros(row)[1..] == keep_leading_zeros(row[1..])
-    leading_zeros_are_found_again(changed[1..], row[1..])
-    prove found[1..] == restored(changed[1..], row[1..])
-  } else {
-    prove found[1..] == changed[1..] and keep_leading_zeros(row)[1..] == row[1..]
-  }
+  if row[0].is_kept or is_zero(row[0]) { leading_zeros_are_found_again(changed[1..], row[1..]) }
 
   prove found[0].bytes() == changed[0].bytes()
 }
@@ -173,12 +146,7 @@ pub proof fn places_spell_their_value(value: [u8]) {
 proof fn leading_zeros_are_spelled_alike(row: [Place]) {
   claim spell(keep_leading_zeros(row)) == spell(row)
 
-  if row.size > 0 {
-    leading_zeros_are_spelled_alike(row[1..])
-    prove keep_leading_zeros(row)[0].bytes() == row[0].bytes()
-    prove keep_leading_zeros(row)[1..]
-      == if row[0].is_kept or is_zero(row[0]) { keep_leading_zeros(row[1..]) } else { row[1..] }
-  }
+  if row.size > 0 { leading_zeros_are_spelled_alike(row[1..]) }
 }
 
 pub spec fn is_leading(row: [Place], at: Int) -> Bool {
@@ -197,11 +165,7 @@ pub proof fn leading_zeros_by_place(row: [Place], at: Int) {
   claim keep_leading_zeros(row)[at]
     == if is_leading(row, at) { as_leading(row[at]) } else { row[at] }
 
-  if at > 0 and (row[0].is_kept or is_zero(row[0])) {
-    leading_zeros_by_place(row[1..], at - 1)
-    prove every n in 1..at { row[n] == row[1..][n - 1] }
-    prove is_leading(row, at) == is_leading(row[1..], at - 1)
-  }
+  if at > 0 and (row[0].is_kept or is_zero(row[0])) { leading_zeros_by_place(row[1..], at - 1) }
 }
 
 proof fn all_of_it_fits(row: [Place], radix: Int, other_radix: Int) {
@@ -238,11 +202,9 @@ pub proof fn pair_decides_substitute(key: Key, salt: u64, value: [u8], pair: Pai
   all_of_it_fits(row, 1, 1)
   prove row[..row.size] == row and pair_of(key, salt, row) == pair
   unfold replaced(key, salt, row)
-  prove replaced(key, salt, row) == deal(row, permuted.left, permuted.right)
   dealing_loses_nothing(row, permuted.left, permuted.right)
   gathering_loses_nothing(places_of(made_up), replaced(key, salt, row))
   places_spell_their_value(made_up)
-  unfold substitute(key, salt, value)
 }
 
 proof fn kept_end_is_outside_the_head(row: [Place], end: [u8], a: Int, b: Int) {
@@ -255,9 +217,7 @@ proof fn kept_end_is_outside_the_head(row: [Place], end: [u8], a: Int, b: Int) {
 
   if row.size == 0 {
     kept_bytes_are_skipped(end, [], a, b)
-    prove all == kept(end) + []
   } else {
-    prove all[1..] == row[1..] + kept(end) and all[0] == row[0]
     kept_end_is_outside_the_head(row[1..], end, a, b)
     kept_end_is_outside_the_head(row[1..], end, b, a * row[0].radix)
     kept_end_is_outside_the_head(row[1..], end, b, a / row[0].radix)
@@ -277,10 +237,7 @@ proof fn kept_end_is_outside_the_tail(
 
   if row.size == 0 {
     packing_skips(key, end, [], packed)
-    shifting_skips(key, end, [], stream)
-    prove all == kept(end) + []
   } else {
-    prove all[1..] == row[1..] + kept(end) and all[0] == row[0]
     later = if row[0].is_kept { stream } else { stream.draw(key, row[0].radix).1 }
     kept_end_is_outside_the_tail(key, row[1..], end, packed.add(key, row[0]), later)
   }
@@ -310,8 +267,6 @@ pub proof fn kept_end_plays_no_part(key: Key, salt: u64, read: [Place], end: [u8
   }
 
   prove pair_of(key, salt, all) == pair_of(key, salt, row)
-  unfold replaced(key, salt, all)
-  unfold replaced(key, salt, row)
 }
 
 pub proof fn kept_start_plays_no_part(key: Key, salt: u64, start: [u8], read: [Place]) {
@@ -340,10 +295,7 @@ pub proof fn quotes_play_no_part(key: Key, salt: u64, inside: [u8]) {
   kept_start_plays_no_part(key, salt, quote, symbols.read(inside) + kept(quote))
   kept_end_plays_no_part(key, salt, symbols.read(inside), quote)
   row = replaced(key, salt, places_of(inside))
-  places.kept_bytes_spell_themselves(quote, row + kept(quote))
   kept_end_spells_itself(row, quote)
-  unfold substitute(key, salt, "'" + (inside + "'"))
-  unfold substitute(key, salt, inside)
 }
 
 proof fn kept_end_spells_itself(row: [Place], end: [u8]) {
@@ -351,9 +303,7 @@ proof fn kept_end_spells_itself(row: [Place], end: [u8]) {
 
   if row.size == 0 {
     places.kept_bytes_spell_themselves(end, [])
-    prove row + kept(end) == kept(end) + []
   } else {
     kept_end_spells_itself(row[1..], end)
-    prove (row + kept(end))[1..] == row[1..] + kept(end)
   }
 }

@@ -26,10 +26,7 @@ proof fn boundaries_rise(low: Int, high: Int) {
   decreases high
   claim boundaries[low] <= boundaries[high]
 
-  if low < high {
-    boundaries_rise(low, high - 1)
-    alphabet_is_sound(high - 1)
-  }
+  if low < high { boundaries_rise(low, high - 1) }
 }
 
 spec fn alphabet_index(code: Int) -> Int {
@@ -45,7 +42,6 @@ proof fn alphabets_are_apart(index: Int, code: Int) {
   require 0 <= index < boundaries.size - 1, boundaries[index] <= code < boundaries[index + 1]
   claim 0x80 <= code < 0x11_0000 and alphabet_index(code) == index
 
-  alphabet_is_sound(index)
   found = alphabet_index(code)
   if found < index { boundaries_rise(found + 1, index) }
   if index < found { boundaries_rise(index + 1, found) }
@@ -58,20 +54,7 @@ proof fn alphabets_are_closed(code: Int, place: Place) {
   spec other = place.first + place.digit
   claim place_of(other) == place and is_character(other) and width(other) == width(code)
 
-  unfold place_of(code)
-  unfold place_of(other)
-  if code >= 0x80 {
-    alphabet_is_sound(alphabet_index(code))
-    alphabets_are_apart(alphabet_index(code), other)
-  }
-}
-
-proof fn encoding_is_read_back(code: Int, rest: [u8]) {
-  require is_character(code)
-
-  spec text = utf8_of(code) + rest
-  claim utf8_whole(text, 0) and utf8_point(text, 0) == code
-  claim utf8_width(text[0]) == width(code) and utf8_of(code).size == width(code)
+  if code >= 0x80 { alphabets_are_apart(alphabet_index(code), other) }
 }
 
 proof fn character_is_written_back(text: [u8]) {
@@ -79,23 +62,18 @@ proof fn character_is_written_back(text: [u8]) {
 
   spec code = utf8_point(text, 0)
   claim is_character(code) and width(code) == utf8_width(text[0])
-  claim utf8_of(code) == text[..utf8_width(text[0])] by { cases utf8_width(text[0]) }
+  claim utf8_of(code) == text[..utf8_width(text[0])]
 }
 
 pub proof fn places_spell_their_text(text: [u8]) {
   decreases text.size
   claim spell(read(text)) == text
 
-  unfold read(text)
   if text.size > 0 {
     size = step_size(text)
     places_spell_their_text(text[size..])
     places.kept_bytes_spell_themselves(text[..size], read(text[size..]))
-    if first_symbol(text) is some(place) {
-      character_is_written_back(text)
-      prove read(text)[1..] == read(text[size..])
-      prove place.bytes() == text[..size]
-    }
+    if first_symbol(text) is some(place) { character_is_written_back(text) }
   }
 }
 
@@ -106,21 +84,6 @@ proof fn symbol_is_read_back(text: [u8], place: Place, rest: [u8]) {
 
   character_is_written_back(text)
   alphabets_are_closed(utf8_point(text, 0), place)
-  encoding_is_read_back(place.first + place.digit, rest)
-  unfold read(place.bytes() + rest)
-  prove step_size(place.bytes() + rest) == place.bytes().size
-  prove (place.bytes() + rest)[place.bytes().size..] == rest
-}
-
-proof fn kept_bytes_are_read_back(text: [u8], rest: [u8]) {
-  require text.size > 0, first_symbol(text) is none, step_size(text) + rest.size == text.size
-
-  spec bytes = text[..step_size(text)]
-  claim read(bytes + rest) == kept(bytes) + read(rest)
-
-  unfold read(bytes + rest)
-  prove step_size(bytes + rest) == bytes.size and first_symbol(bytes + rest) is none
-  prove (bytes + rest)[bytes.size..] == rest and (bytes + rest)[..bytes.size] == bytes
 }
 
 pub proof fn new_digits_are_read_back(text: [u8], changed: [Place]) {
@@ -128,7 +91,6 @@ pub proof fn new_digits_are_read_back(text: [u8], changed: [Place]) {
   decreases text.size
   claim read(spell(changed)) == changed and spell(changed).size == text.size
 
-  unfold read(text)
   if text.size == 0 { return }
   size = step_size(text)
   if first_symbol(text) is none {
@@ -136,7 +98,6 @@ pub proof fn new_digits_are_read_back(text: [u8], changed: [Place]) {
     prove changed[..size] == kept(text[..size])
     prove changed == kept(text[..size]) + changed[size..]
     places.kept_bytes_spell_themselves(text[..size], changed[size..])
-    kept_bytes_are_read_back(text, spell(changed[size..]))
   } else {
     new_digits_are_read_back(text[size..], changed[1..])
     symbol_is_read_back(text, changed[0], spell(changed[1..]))
@@ -157,11 +118,6 @@ proof fn skip_one_step(text: [u8], from: Int, at: Int) {
   } else {
     skips(text, from, end)
   }
-
-  unfold read(text[at..])
-  prove text[at..][end - at..] == text[end..] and text[at..][..end - at] == text[at..end]
-  prove kept(text[from..end]) == kept(text[from..at]) + kept(text[at..end])
-  if first_symbol(text[at..]) is not none { character_is_written_back(text[at..]) }
 }
 
 proof fn ascii_table_is_right(byte: u8) {
@@ -212,12 +168,6 @@ pub proof fn ascii_is_read_by_bytes(text: [u8], from: Int) {
   if from == text.size { return }
   end = from + step_size(text[from..])
   ascii_is_read_by_bytes(text, end)
-  unfold read(text[from..])
-  unfold place_of(text[from])
-  prove text[from..][end - from..] == text[end..]
-  prove row.size == text.size - from and row[end - from..] == read(text[end..])
-  prove every n in 0..end - from { row[n] == place_at(text, from + n) }
-  prove every n in end - from..row.size { row[n] == read(text[end..])[n - (end - from)] }
 }
 
 pub proof fn quotes_are_kept(inside: [u8]) {
@@ -228,9 +178,6 @@ pub proof fn quotes_are_kept(inside: [u8]) {
   prove every at in 0..=inside.size { is_escaped(closed, at) == is_escaped(inside, at) }
   ascii_is_read_by_bytes(inside, 0)
   ascii_is_read_by_bytes(closed, 0)
-  prove inside[0..] == inside and closed[0..] == closed
   prove read(closed) == read(inside) + kept("'")
   unfold read("'" + closed)
-  unfold place_of('\'')
-  prove ("'" + closed)[1..] == closed and ("'" + closed)[..1] == "'"
 }
