@@ -76,14 +76,19 @@ pub fn list_of(set: u64) -> List<Lane> {
     every i in 0..j { result[i] < result[j] }
   }
 
-  var found = List<Lane>()
-  for k in 0..lanes {
-    invariant every j in 0..k { not has(set, j) or found.has(j) }
+  var found = List<Lane>(), rest = set
+  found.reserve(set.count_ones())
+  spec var from = 0
+  while rest != 0 {
+    invariant every k in 0..lanes { has(rest, k) == (k >= from and has(set, k)) }
+    invariant every k in 0..lanes { has(rest, k) or not has(set, k) or found.has(k) }
     invariant every j, lane in found {
-      lane < k and has(set, lane) and every i in 0..j { found[i] < lane }
+      lane < from and has(set, lane) and every i in 0..j { found[i] < lane }
     }
 
-    if has(set, k) { found.push(k) }
+    found.push(masks.first_set_bit(rest))
+    spec from = masks.first_set_bit(rest) + 1
+    rest = masks.clear_first_set_bit(rest)
   }
 
   found
