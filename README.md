@@ -59,12 +59,15 @@ masks to find its punctuation that's outside quotes. The cores then take turns w
 follows the statements in order and mends any wrong guess. `rewriter` checks and rewrites the rows in
 place, 64 values of a column at a time. Substitutes come from `cipher`, a Feistel network.
 
-| Values | Fast code | Plain code, which defines the answer and takes the rest |
+| Values | Fast code | Plain code, which takes the rest |
 |-|-|-|
 | Numbers of up to eight digits | `numbers`, with the cipher's rounds in `round_tables` | `identifiers` |
 | Other ASCII values of up to 64 bytes | `lane_identifiers`, on a `sheet` | `identifiers` |
 | Dates | `calendar`, which remembers each day | `dates` |
 | Aliases, in values of up to 63 bytes | `dictionary`, which remembers words, and `lane_aliases` | `aliases` |
+
+`substitution` and `dates.substitute` define each substitute for the proofs, and aren't compiled.
+Lemmas are in src/proofs/. `stet doc FILE --code` shows a file without its proofs.
 
 ## Speed
 
@@ -84,24 +87,52 @@ of rows.
 
 ## What's proved and what's tested
 
+The rules are numbered as in NOTES.md. The proofs are of separate stages, and of calls that don't
+panic. No proof follows a whole dump from the input to the output.
+
 Proved:
-- A table gets no plan if one of its columns has no policy, and a plan gives each column its own
-  action. Keeping or substituting every column is always accepted, if linked columns agree.
-- Unless it blanks a column with `NULL`, a plan keeps or substitutes each key and link, and gives a
-  link its target's action and group.
-- The plain version of the cipher never maps two pairs of numbers to one, or leaves their ranges.
-- Given a block's backslashes and quotes, the mask arithmetic finds exactly the bytes that are
-  escaped and those that are quoted. Joining the blocks up is only tested, apart from the addition
-  that passes their carries on.
+- **Policies (1, 4).** A table gets no plan if one of its columns has no policy, and a plan gives
+  each column its own action. Keeping or substituting every column is always accepted, if linked
+  columns agree. Unless it blanks a column with `NULL`, a plan keeps or substitutes each key and
+  link, and gives a link its target's action and group.
+- **No collisions (3, 4).** With one key and group, different numbers and texts, of any length and
+  script, have different substitutes, and so do different dates. A date stays a date in its year.
+  Any other value keeps its size, punctuation, escapes and leading zeros, and each of its other
+  characters stays in its alphabet.
+- **One substitute, whichever code writes it (2).** The plain code, the short numbers with their
+  round tables, the sheets with their SIMD cipher, and the calendars all write that same substitute,
+  and change no other byte. A table that a core remembers is right for its key and group.
+- **No value is dropped in the handover (6).** In up to 64 rows of a substituted column, each value
+  is `NULL`, gets its substitute, or is queued for the plain code. That substitutes all that's
+  queued, provided that the values don't overlap and are as they were when their pairs were made.
+  No value or word is still queued when a batch is done.
+- **The scan (5).** For a text of any length, it finds the first flaw, and exactly the punctuation
+  outside quotes before that, as a reading of one byte at a time would.
+- **No row is lost in the splitting (5).** The splitter's batches, with what it still holds, are
+  exactly the bytes that it was given. All the punctuation that it accepts in a `ROWS` statement is
+  in rows with the right number of values. It counts each row once, and adds it once to the list
+  for the rewriter. Each piece of a file begins where the one before it ended.
+- **A stopped run (7).** The splitter passes `END;` on only when it's told that the input has ended,
+  and no other batch ends as a dump could. A run on a dump only exits with 0 if the splitter reached
+  `END;` and no write failed. A piece has no output unless the rewriter has been run for it.
+
+The proofs of the fast code and of the handover take it on trust that each value's place, sign,
+quotes and `NULL` were found correctly. That's only tested.
 
 Only tested:
-- That policies and definitions are read correctly, and that rows are rewritten as their plan says.
-- That the SIMD cipher and all the fast code above agree with the plain code, whichever core gets
-  ahead and wherever the pieces end.
-- That no collision arises in turning values into pairs and back. The tests include every number
-  from 1 to 999,999, and every day of six years.
+- That policies and definitions are read correctly, that bad values and invalid UTF-8 are refused,
+  and that a message has the right line and quotes no value.
+- That the rewriter goes through every row and column with the right rule, and all of aliases and
+  blanks. Each handover from fast code to plain has a test, including a full shelf.
+- That pieces are read whole, and batches are written in order with none after a failure, whichever
+  core gets ahead. So equal row counts in the output, and no `END;` in a stopped run's, rest on tests
+  as well as on the proofs above.
+- That one key gives the same values in every version. test/pinned.py pins them for every character
+  that a text can hold, for values of up to 150 characters, and for 401 years of days.
+- That the cipher's hash is SipHash, and that a substitute seldom equals its original.
 - That the output is a plain parser's, and loads with the same row counts and links, and that the
   two refuse the same damaged dumps. The plain parser gets each made-up value from the program's
   plain code, one value at a time.
 
-Each row's punctuation and each value's type are checked on every run.
+Checked on every run: each row's punctuation, each value's type, and that the values in a column's
+lanes don't overlap.
