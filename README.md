@@ -113,8 +113,9 @@ Proved:
   in rows with the right number of values. It counts each row once, and adds it once to the list
   for the rewriter. Each piece of a file begins where the one before it ended.
 - **A stopped run (7).** The splitter passes `END;` on only when it's told that the input has ended,
-  and no other batch ends as a dump could. A run on a dump only exits with 0 if the splitter reached
-  `END;` and no write failed. A piece has no output unless the rewriter has been run for it.
+  and no other batch ends as a dump could. Once a run has begun on a dump, it only exits with 0 if
+  the splitter reached `END;` and no write failed. A piece has no output unless the rewriter has been
+  run for it.
 
 The proofs of the fast code and of the handover take it on trust that each value's place, sign,
 quotes and `NULL` were found correctly. That's only tested.

@@ -42,6 +42,12 @@ pub fn Divider.new(piece_size: Int) -> Divider { Divider { piece_size } }
 
 // `spare` returns a list to read into, whose contents don't matter.
 pub fn Divider.next(edit self, input: Input, spare: fn() -> List<u8>) -> Piece? {
+  // Each piece of a file begins where the last one ended, and the last ends where the file does.
+  claim if succeeds and input is :whole(file) and result is some(piece) {
+    piece.content == :in_file(old @position, @position)
+      and (not piece.is_last or @position == file.size)
+  }
+
   if @has_ended { return none }
   content = if input is :whole(whole) { @next_range(whole) } else { @read_next(input, spare()) }
   @count += 1
@@ -49,10 +55,6 @@ pub fn Divider.next(edit self, input: Input, spare: fn() -> List<u8>) -> Piece? 
 }
 
 fn Divider.next_range(edit self, whole: WholeFile) -> Content {
-  // Each piece of a file begins where the last one ended, and only the file's end is the last.
-  claim if succeeds { result == :in_file(old @position, @position) }
-  claim if succeeds and @has_ended { @position == whole.size }
-
   start = @position
   @position = min(start + @piece_size, whole.size)
   @has_ended = @position == whole.size
