@@ -20,6 +20,11 @@ test "a column has exactly one policy" {
   expect planned("t.b keep\nu.a keep", "a INT, b INT, c INT") == "no policy for t.a, t.c"
 }
 
+test "a table's missing columns are reported, whatever else is wrong with its policy" {
+  expect planned("t.a keep", "a INT REFERENCES u.id, ssn TEXT") == "no policy for t.ssn"
+  expect planned("t.a blank", "a INT UNIQUE, ssn TEXT") == "no policy for t.ssn"
+}
+
 test "a unique column can only be blanked with NULLs" {
   expect planned("t.a blank", "a INT UNIQUE NULL") == "blank"
   expect planned("t.a blank", "a INT UNIQUE")
