@@ -87,8 +87,11 @@ fn Policy.objection(self, rule: Rule) -> Unsuitable? {
 }
 
 pub fn Policy.plan(self, columns: [Column]) -> Plan {
-  // There's no default. Each column gets the action that's written for it, or there's no plan.
-  claim if columns.any(column => not @actions.has(column.name)) { fails }
+  // There's no default. Each column gets the action that's written for it, or is named as missing.
+  claim every column in columns {
+    if not @actions.has(column.name) { fails Unsuitable.missing(names) and names.has(column.name) }
+  }
+
   claim if succeeds {
     result.rules.size == columns.size and every i, rule in result.rules {
       rule.column == columns[i] and @actions.get(columns[i].name) == rule.action
