@@ -128,9 +128,11 @@ pub fn Policy.plan(self, columns: [Column]) -> Plan {
   var rules = List<Rule>()
   for column in columns {
     action = @actions.get(column.name) else fail Unsuitable.missing(@missing_names(columns))
-    rule = Rule { column, action }
+    rules.push(Rule { column, action })
+  }
+
+  for rule in rules {
     if @objection(rule) is some(objection) { fail objection }
-    rules.push(rule)
   }
 
   Plan { rules }
