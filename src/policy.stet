@@ -116,11 +116,22 @@ pub fn Policy.plan(self, columns: [Column]) -> Plan {
     }
   }
 
-  // Keeping or substituting every column is always accepted, if linked columns agree.
+  // An alias of a number or a date needn't be a valid one.
+  claim if succeeds {
+    every rule in result.rules { rule.action is not :alias or rule.column.kind is :text }
+  }
+
+  // Any column may be kept or substituted if its link agrees, or blanked if it allows NULL. One
+  // that's neither a key nor a link may always be blanked, and if it's TEXT may have an alias.
   claim if columns.all(column => {
     action = @actions.get(column.name)
-    action is some(:keep | :substitute(_))
-      and @actions.get(column.references else column.name) == action
+    is_free = not column.is_unique and column.references is none
+    match action {
+      some(:keep | :substitute(_)) => @actions.get(column.references else column.name) == action
+      some(:blank) => is_free or column.is_nullable
+      some(:alias) => is_free and column.kind is :text
+      none => false
+    }
   }) {
     succeeds
   }
