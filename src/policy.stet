@@ -86,6 +86,8 @@ fn Policy.objection(self, rule: Rule) -> Unsuitable? {
   if @actions.has(target) { :breaks_link(column.name, target) } else { :missing([target]) }
 }
 
+pub spec fn Policy.gives(self, rule: Rule) -> Bool { @actions.get(rule.column.name) == rule.action }
+
 pub fn Policy.plan(self, columns: [Column]) -> Plan {
   // There's no default. Each column gets the action that's written for it, or is named as missing.
   claim every column in columns {
@@ -93,9 +95,8 @@ pub fn Policy.plan(self, columns: [Column]) -> Plan {
   }
 
   claim if succeeds {
-    result.rules.size == columns.size and every i, rule in result.rules {
-      rule.column == columns[i] and @actions.get(columns[i].name) == rule.action
-    }
+    result.rules.size == columns.size
+      and every i, rule in result.rules { rule.column == columns[i] and @gives(rule) }
   }
 
   // Unless a column becomes NULL, it's treated just like the one that it links to.

@@ -48,6 +48,8 @@ pub fn ColumnName.parse(word: Str) -> ColumnName? {
 
 // Reads a definition such as "owner INT NULL REFERENCES members.id".
 pub fn Column.parse(table_name: Str, definition: [u8]) -> Column? {
+  claim if result is some(parsed) { parsed.name.table_name == table_name }
+
   var words = (try definition.utf8()).words()
   name = try words.next()
   if not is_name(name) { return none }

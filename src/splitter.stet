@@ -40,6 +40,16 @@ pub type Splitter {
   leftover: List<u8> = [],  // what has arrived since the last batch
   retry_size: Int = 0,      // how large that has to grow before it's scanned again
 }
+  // Rows with one table number all get one plan, so no two tables may share a number.
+  claim every name, entry in @tables {
+    entry.number < @tables.size
+      and every other_name, other in @tables { other.number != entry.number or other_name == name }
+  }
+
+  // Each table's plan has the policy's actions for that table's own columns.
+  claim every name, entry in @tables {
+    every rule in entry.plan.rules { rule.column.name.table_name == name and @policy.gives(rule) }
+  }
 
 // The part of the dump that's in memory. Everything before `at` and `next_mark` has been accepted.
 type Window {
@@ -215,6 +225,8 @@ fn Splitter.accept_table(edit self, name: Str, edit window: Window) -> Bool {
 
   var columns = List<Column>(), names = Set<ColumnName>()
   for mark in window.next_mark..closing {
+    invariant every each in columns { each.name.table_name == name }
+
     start = window.marks[mark] + 1
     column = Column.parse(name, window.text[start..window.marks[mark + 1]])
       else fail window.refusal_from(start, :bad_column)
