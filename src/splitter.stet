@@ -7,7 +7,7 @@ part proofs/splitter
 import ./marks { Scan }
 import ./policy { Plan, Policy }
 import ./refusal { Reason, Refusal }
-import ./schema { Column, ColumnName }
+import ./schema { Column, ColumnName, Kind }
 
 // Consecutive rows of one table. Each row has a mark before each of its values, then a closing
 // parenthesis, and then a comma or a semicolon.
@@ -347,11 +347,38 @@ fn Splitter.accept_end(edit self, edit window: Window) -> Bool {
   true
 }
 
+spec fn Splitter.has_key(self, name: ColumnName, kind: Kind) -> Bool {
+  any _, entry in @tables {
+    any rule in entry.plan.rules {
+      rule.column.name == name and rule.column.is_unique and rule.column.kind == kind
+    }
+  }
+}
+
 // A column may reference one that's defined later, so this has to wait for the end.
 fn Splitter.bad_reference(self) -> Reason? {
+  // Every link that's accepted leads to a UNIQUE column of its own type.
+  claim if result is none {
+    every _, entry in @tables {
+      every rule in entry.plan.rules {
+        if rule.column.references is some(target) { @has_key(target, rule.column.kind) }
+      }
+    }
+  }
+
   all_columns = @tables.values().flat_map(entry => entry.plan.rules.map(rule => rule.column))
+  prove every each in all_columns { not each.is_unique or @has_key(each.name, each.kind) }
   columns = Map.of(all_columns, column => (column.name, column))
-  for column in all_columns {
+  prove every key, each in columns { each.name == key and all_columns.has(each) }
+  prove every _, entry in @tables {
+    every rule in entry.plan.rules { all_columns.has(rule.column) }
+  }
+
+  for at, column in all_columns {
+    invariant every each in all_columns[..at] {
+      if each.references is some(key) { @has_key(key, each.kind) }
+    }
+
     name = column.references else continue
     if not (columns.get(name) is some(target) and column.can_reference(target)) {
       return :bad_reference(column.name, name)

@@ -48,6 +48,13 @@ test "a reference may point forward, but only to a unique column of the same typ
   expect split("TABLE u (a TEXT REFERENCES t.b);{table_t}END;").contains("no such UNIQUE")
 }
 
+test "a bad reference is found after sound columns, even if only its places differ" {
+  sound = "TABLE t (a DECIMAL 2 UNIQUE, b DECIMAL 2 REFERENCES t.a);"
+  expect split("{sound}TABLE u (a DECIMAL 2 REFERENCES t.a);END;") == "t=0 u=0"
+  expect split("{sound}TABLE u (a DECIMAL 3 REFERENCES t.a);END;")
+    == "line 1: u.a references t.a, but the dump has no such UNIQUE column of that type"
+}
+
 test "a row has one value for each column" {
   expect split("{table_t}ROWS t (1,''),\n(2);END;") == "line 3: row 2 of t has 1 value instead of 2"
   expect split("{table_t}ROWS t (1,'',3);END;") == "line 2: row 1 of t has 3 values instead of 2"
