@@ -309,6 +309,11 @@ fn Spans.trim(
 
 // The text between two marks usually has at most one space, at its start.
 pub inline fn trim(text: [u8], from: Size, to: Size) -> (Size, Size) {
+  // No part of the value is left out, and no space is left at either end.
+  claim from <= result.0 and result.1 <= to
+  claim every at in from..to { text[at] <= ' ' or result.0 <= at < result.1 }
+  claim result.0 >= result.1 or not (text[result.0].is_space() or text[result.1 - 1].is_space())
+
   start = from + Int(text[from] <= ' ')
   if text[start] > ' ' and text[to - 1] > ' ' { (start, to) } else { trim_any(text, from, to) }
 }
