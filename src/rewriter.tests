@@ -242,6 +242,52 @@ test "two tables whose rows take turns match the plain parser's" {
   expect sample.disguise(sample.dump.size + 1) == sample.plain_disguise()
 }
 
+// The tables are all as wide, so one's rows could pass for another's. Each column has any flags,
+// and any action that they allow. The values needn't be unique or linked, as that isn't checked.
+fn alike_tables(seed: u64, table_count: Int) -> Sample {
+  var rng = random.new(seed)
+  kind = pick(edit rng, ["INT", "DECIMAL 2", "DATE", "TEXT"])
+  var sample = Sample {}
+  for n in 0..table_count {
+    key_action = pick(edit rng, ["keep", "blank", "substitute g{n}"])
+    free_actions = ["keep", "blank", "substitute x", if kind == "TEXT" { "alias" } else { "blank" }]
+    link = "{pick(edit rng, ["", "UNIQUE"])} NULL REFERENCES t{n}.id"
+    sample.actions["t{n}.id"] = key_action
+    sample.actions["t{n}.link"] = pick(edit rng, [key_action, "blank"])
+    sample.actions["t{n}.free"] = pick(edit rng, free_actions)
+    sample.dump.extend("TABLE t{n} (id {kind} UNIQUE NULL, link {kind} {link}, free {kind});")
+  }
+
+  for statement in 0..2 * table_count {
+    rows = List.filled_by(1 + rng.below(min_lanes), _ => {
+      "({List.filled_by(3, _ => any_value(edit rng, kind)).join(",")})"
+    })
+
+    n = if statement < table_count { statement } else { rng.below(table_count) }
+    sample.dump.extend("ROWS t{n} {rows.join(",")};")
+  }
+
+  sample.dump.extend("END;")
+  sample
+}
+
+test "each column gets its own table's action, whatever its flags" (seed: u64) {
+  sample = alike_tables(seed, table_count: 4)
+  expect sample.disguise(sample.dump.size + 1) == (sample.plain_disguise() else [])
+}
+
+test "two tables are told apart, however many are defined between them" {
+  last = each(2, 64, 256)
+  var sample = Sample {}
+  for n in 0..=last {
+    sample.dump.extend("TABLE t{n} (a INT);")
+    sample.actions["t{n}.a"] = if n == last { "substitute x" } else { "keep" }
+  }
+
+  sample.dump.extend("ROWS t0 (7); ROWS t{last} (4815); END;")
+  expect sample.disguise(sample.dump.size + 1) == (sample.plain_disguise() else [])
+}
+
 // The rest of these tests try each place where fast code hands a value over to plainer code.
 
 // A table with a column of this kind for each action. All the columns have the same values.
