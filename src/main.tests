@@ -62,6 +62,13 @@ test "of two bad values, the one that comes first in the dump is reported" with 
   })
 }
 
+test "in a row of several lines, a bad value is reported on its own" with scenarios {
+  with_tool(() => {
+    expect disguise("t.a keep\nt.b keep", "TABLE t (a INT, b DATE); ROWS t (1,\n2\n); END;").stderr
+      == "disguise: line 2: t.b in row 1 isn't a valid DATE\n"
+  })
+}
+
 test "blanks can be longer than the values that they replace" with scenarios {
   dump = "TABLE t (a INT NULL); ROWS t {"(7),".repeat(99)}(7); END;"
   with_tool(() => {

@@ -15,6 +15,11 @@ test "a line that isn't understood is refused" {
   expect Policy.parse("\n{line}") fails :malformed(2)
 }
 
+test "a group's name is kept whole, since it decides the substitutes" {
+  group = "Member_9".repeat(40)
+  expect Policy.parse("t.a substitute {group}").actions.values() == [:substitute(group)]
+}
+
 test "a column has exactly one policy" {
   expect planned("t.a blank\nt.a keep", "a INT") == "line 2: t.a already has a policy"
   expect planned("t.b keep\nu.a keep", "a INT, b INT, c INT") == "no policy for t.a, t.c"

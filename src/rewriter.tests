@@ -231,6 +231,17 @@ test "rows that end on either side of a window's edge match the plain parser's" 
   expect sample.disguise(dump.size + 1) == sample.plain_disguise()
 }
 
+test "values far into a batch are disguised and checked like the first ones" {
+  actions = Map<Text, Text>.of_pairs([("t.a", "keep"), ("t.b", "alias"), ("t.c", "substitute x")])
+  first = "TABLE t (a TEXT, b TEXT, c TEXT); ROWS t ('{"x".repeat(2 * window_size)}', '', '')"
+  rows = ",('', 'Ann Lee', 'José')".repeat(min_lanes)
+  var sample = Sample { dump: concat([first, rows, ",('?', '', ''); END;"]), actions }
+  expect sample.disguise(sample.dump.size + 1) == (sample.plain_disguise() else [])
+
+  sample.dump = sample.dump.replace("?", [u8(0xff)])
+  expect sample.disguise(sample.dump.size + 1) is none
+}
+
 test "two tables whose rows take turns match the plain parser's" {
   var sample = Sample { dump: copy "TABLE t (a INT, b TEXT); TABLE u (a INT NULL);".bytes }
   sample.actions = Map.of_pairs([("t.a", "substitute x"), ("t.b", "blank"), ("u.a", "blank")])
@@ -382,10 +393,13 @@ test "a bad value is refused whichever code meets it, and whatever its action" {
     ("INT NULL", "NULL", "NULL4815"),
   )
 
-  var values: List<Text> = List.filled(min_lanes + 1, usual)
-  actions: List<Text> = [each("keep", "blank", "substitute x")]
+  last = each(1, min_lanes)
+  var values: List<Text> = List.filled(last + 1, usual)
+  action = each("keep", "blank", "substitute x", "alias")
+  if action == "alias" and not kind.starts_with("TEXT") { return }
+  actions: List<Text> = [action]
   expect table_of(kind, actions, values).disguise(999) is not none
-  values[min_lanes] = bad
+  values[last] = bad
   expect table_of(kind, actions, values).disguise(999) is none
 }
 
