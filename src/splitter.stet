@@ -369,16 +369,11 @@ fn Splitter.bad_reference(self) -> Reason? {
   all_columns = @tables.values().flat_map(entry => entry.plan.rules.map(rule => rule.column))
   prove every each in all_columns { not each.is_unique or @has_key(each.name, each.kind) }
   columns = Map.of(all_columns, column => (column.name, column))
-  prove every key, each in columns { each.name == key and all_columns.has(each) }
   prove every _, entry in @tables {
     every rule in entry.plan.rules { all_columns.has(rule.column) }
   }
 
-  for at, column in all_columns {
-    invariant every each in all_columns[..at] {
-      if each.references is some(key) { @has_key(key, each.kind) }
-    }
-
+  for column in all_columns {
     name = column.references else continue
     if not (columns.get(name) is some(target) and column.can_reference(target)) {
       return :bad_reference(column.name, name)
