@@ -16,6 +16,9 @@ The same key always gives the same output. Anyone who has it or can guess it can
 substitutes, so make it random, and don't send it with the dump. No cryptographer has reviewed the
 cipher, or the SHA-256 that turns the secret into its key.
 
+**Don't `substitute` personal values of one character,** such as initials or Chinese surnames. They
+can be worked out without the key (see NOTES.md), so use `alias` or `blank`.
+
 With no dump named, it reads standard input. Row counts and errors go to standard error. It exits
 with 1 for a malformed dump, 2 for a wrong policy or argument, a missing key or an unreadable file,
 and 3 if output was lost. A run that stops early doesn't write `END;`, so its output won't load.
@@ -30,6 +33,9 @@ Each column needs a line, such as `members.id substitute member`, and `#` begins
 | `blank` | `NULL` if the column allows it, and otherwise `0`, `0.00`, `1970-01-01` or `''`. |
 | `substitute GROUP` | A value of the same shape. Within a group, equal values get equal substitutes, and different ones never collide. Letters and digits change, while length, case, script, punctuation, sign and leading zeros stay. A date keeps its year. |
 | `alias` | For names and addresses: each word of a TEXT becomes a pronounceable one of the same length. Equal words get equal aliases, but different ones may too. |
+
+Here punctuation means that of ASCII, Latin-1 and U+2000 to U+206F. Other signs, such as `€` and
+`。`, are replaced like letters.
 
 A policy is refused if it could break a constraint. A `UNIQUE` column has to be kept or substituted,
 and a column that `REFERENCES` another needs that one's action and group. Either may be blanked
@@ -82,8 +88,8 @@ are for four cores with AVX-512, with the output discarded. They vary by a third
 
 With only AVX2, the file takes about 1.7 times as long. Values that only the plain code takes go at
 about 0.4 GB a second. On four cores or more, one is left free for the program that writes the pipe.
-Memory grows with the definitions, the longest row and the number of cores, but not with the number
-of rows.
+Memory grows with the definitions, the longest row or run of space, and the number of cores, but not
+with the number of rows.
 
 ## What's proved and what's tested
 
@@ -91,14 +97,16 @@ The rules are numbered as in NOTES.md. The proofs are of separate stages, and of
 panic. No proof follows a whole dump from the input to the output.
 
 Proved:
-- **Policies (1, 4).** A table gets no plan if one of its columns has no policy, and a plan gives
-  each column its own action. Keeping or substituting every column is always accepted, if linked
-  columns agree. Unless it blanks a column with `NULL`, a plan keeps or substitutes each key and
-  link, and gives a link its target's action and group.
+- **Policies (1, 4).** A table gets no plan if one of its columns has no policy, and the refusal
+  lists every such column. A plan gives each column its own action, and only gives aliases to
+  `TEXT`. Unless it blanks a column with `NULL`, it keeps or substitutes each key and link, and gives
+  a link its target's action and group. Any policy that keeps those rules is accepted.
+- **Tables (1, 4).** Each table has a number of its own, and a plan with the policy's actions for
+  that table. The check of references only passes links to a `UNIQUE` column of the same type.
 - **No collisions (3, 4).** With one key and group, different numbers and texts, of any length and
   script, have different substitutes, and so do different dates. A date stays a date in its year.
   Any other value keeps its size, punctuation, escapes and leading zeros, and each of its other
-  characters stays in its alphabet.
+  characters stays in its alphabet. None of that says how hard a substitute is to undo.
 - **One substitute, whichever code writes it (2).** The plain code, the short numbers with their
   round tables, the sheets with their SIMD cipher, and the calendars all write that same substitute,
   and change no other byte. A table that a core remembers is right for its key and group.
@@ -118,7 +126,8 @@ Proved:
   run for it.
 
 The proofs of the fast code and of the handover take it on trust that each value's place, sign,
-quotes and `NULL` were found correctly. That's only tested.
+quotes and `NULL` were found correctly. That's only tested, apart from the plain code's trimming of
+spaces. The proofs also take the alphabets, and what counts as punctuation, from the code.
 
 Only tested:
 - That policies and definitions are read correctly, that bad values and invalid UTF-8 are refused,
